@@ -1,0 +1,105 @@
+// The pages of a document's file, and what the customer has said about each one.
+import json { Json }
+
+pub const max_pages = 120
+
+// A fourth blank in a row would be a whole sheet of nothing.
+pub const max_blanks = 3
+
+pub type PageNumber = Int where 1 <= it <= max_pages
+pub type BlankCount = Int where 0 <= it <= max_blanks
+
+// Which half of a two-page picture a page is, in reading order.
+pub type Half = first | second
+
+pub data Page {
+  key number: PageNumber,
+  is_selected: Bool = true,
+  is_color: Bool = false,
+  half: Half? = none,
+  blanks_before: BlankCount = 0,
+}
+
+pub type Pages { pub readonly all: List<Page> }
+  claim 1 <= @all.size <= max_pages
+  claim every i, page in @all { page.number == i + 1 }
+  // A picture is two neighboring pages, and no page is in two pictures.
+  claim @all[0].half != :second and @all[@all.size - 1].half != :first
+  claim every i in 1..@all.size { (@all[i - 1].half == :first) == (@all[i].half == :second) }
+
+pub Pages is Json
+
+pub fn Pages.new(count: PageNumber) -> Pages {
+  Pages { all: List.filled_by(count, i => Page { number: i + 1 }) }
+}
+
+pub fn Pages.count(self) -> PageNumber { @all.size }
+
+// The pages to print, in reading order.
+pub fn Pages.selected(self) -> List<Page> {
+  claim every page in @all { result.has(page) == page.is_selected }
+  claim every page in result { @all.has(page) }
+  claim every later in 0..result.size {
+    every earlier in 0..later { result[earlier].number < result[later].number }
+  }
+
+  @all.filter(page => page.is_selected)
+}
+
+// The pages that remain keep their marks, except for a picture that loses its second half.
+pub fn Pages.resize(edit self, count: PageNumber) {
+  claim @all.size == count
+
+  @all = List.filled_by(count, i => {
+    page = @all.get(i) else return Page { number: i + 1 }
+    if i == count - 1 and page.half == :first { Page { ..page, half: none } } else { page }
+  })
+}
+
+pub fn Pages.select_only(edit self, numbers: [PageNumber]) {
+  claim @all == (old @all).map(page => Page { ..page, is_selected: numbers.has(page.number) })
+
+  @all = @all.map(page => Page { ..page, is_selected: numbers.has(page.number) })
+}
+
+pub fn Pages.set_all_color(edit self, is_color: Bool) {
+  @all = @all.map(page => Page { ..page, is_color })
+}
+
+// The methods below ignore a page that isn't there, since another tab may have shortened the file.
+
+pub fn Pages.set_selected(edit self, number: PageNumber, is_selected: Bool) {
+  if number <= @all.size { @all[number - 1].is_selected = is_selected }
+}
+
+pub fn Pages.set_color(edit self, number: PageNumber, is_color: Bool) {
+  if number <= @all.size { @all[number - 1].is_color = is_color }
+}
+
+pub fn Pages.set_blanks_before(edit self, number: PageNumber, count: BlankCount) {
+  if number <= @all.size { @all[number - 1].blanks_before = count }
+}
+
+// Makes one picture of this page and the next, in place of any that either was in.
+pub fn Pages.pair(edit self, first: PageNumber) {
+  claim if first < @all.size { @all[first - 1].half == :first }
+
+  if first >= @all.size { return }
+  @unpair(first)
+  @unpair(first + 1)
+  @all[first - 1].half = :first
+  @all[first].half = :second
+}
+
+// Takes apart the picture that this page is either half of.
+pub fn Pages.unpair(edit self, number: PageNumber) {
+  if number > @all.size { return }
+  first = match @all[number - 1].half {
+    some(:first) => number
+    some(:second) => number - 1
+    none => return
+  }
+
+  @all[first - 1].half = none
+  @all[first].half = none
+}
