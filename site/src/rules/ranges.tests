@@ -1,0 +1,29 @@
+expect parse("1-3, 7, 9-", 10) == [1, 2, 3, 7, 9, 10]
+expect parse("8, 2-4, 3 - 5,,", 10) == [2, 3, 4, 5, 8]
+expect parse("１〜３、５，７ー８", 10) == [1, 2, 3, 5, 7, 8]
+expect parse(" ", 10) == []
+
+expect parse("1, 11", 10) fails Mistake.no_such_page(11)
+expect parse("9-11", 10) fails Mistake.no_such_page(11)
+expect parse("11-", 10) fails Mistake.no_such_page(11)
+expect parse("0-3", 10) fails Mistake.no_such_page(0)
+expect parse("6-2", 10) fails Mistake.backwards(6, 2)
+expect parse("1, cover", 10) fails Mistake.unreadable("cover")
+expect parse("1 2", 20) fails Mistake.unreadable("1 2")
+expect parse("1-2-3", 10) fails Mistake.unreadable("1-2-3")
+expect parse("-3", 10) fails Mistake.unreadable("-3")
+expect parse("99999999999999999999", 10) fails Mistake.unreadable(_)
+
+expect write([1, 2, 3, 7, 9, 10]) == "1-3, 7, 9-10"
+expect write([]) == ""
+
+test "what's written reads back" (chosen: List<PageNumber>) {
+  var numbers = chosen.sorted()
+  numbers.dedup()
+  expect parse(write(numbers), 120) == numbers
+}
+
+test "any text is read or refused" (text: Text, page_count: PageNumber) {
+  numbers = parse(text, page_count) catch _ { return }
+  expect numbers.is_sorted()
+}
