@@ -1,0 +1,65 @@
+// One document of an order, and every change that the customer can make to it.
+import ./pages { BlankCount, PageNumber, Pages }
+import ./paper { Folding, Paper, Spine }
+
+pub const max_copies = 99
+
+pub type Copies = Int where 1 <= it <= max_copies
+
+pub data Document {
+  key id: Int,
+  name: Text = "",
+  pages: Pages,
+  paper: Paper = :b4,
+  folding: Folding = :booklet,
+  spine: Spine = :right,
+  // Whether the blanks that fill up the last sheet go before the last page, and not after it.
+  has_back_cover: Bool = false,
+  copies: Copies = 1,
+}
+
+pub type Change =
+  | rename(Text)
+  | resize(PageNumber)
+  | select_only(List<PageNumber>)
+  | set_selected(PageNumber, Bool)
+  | set_color(PageNumber, Bool)
+  | set_all_color(Bool)
+  | pair(PageNumber)
+  | unpair(PageNumber)
+  | set_blanks_before(PageNumber, BlankCount)
+  | set_back_cover(Bool)
+  | set_paper(Paper)
+  | set_folding(Folding)
+  | set_spine(Spine)
+  | set_copies(Copies)
+
+pub fn Document.apply(edit self, change: Change) {
+  match change {
+    :rename(name) => @name = name
+    :resize(count) => @pages.resize(count)
+    :select_only(numbers) => @pages.select_only(numbers)
+    :set_selected(number, is_selected) => @pages.set_selected(number, is_selected)
+    :set_color(number, is_color) => @pages.set_color(number, is_color)
+    :set_all_color(is_color) => @pages.set_all_color(is_color)
+    :pair(first) => @pages.pair(first)
+    :unpair(number) => @pages.unpair(number)
+    :set_blanks_before(number, count) => @pages.set_blanks_before(number, count)
+    :set_back_cover(has_back_cover) => @has_back_cover = has_back_cover
+    :set_paper(paper) => @paper = paper
+    :set_folding(folding) => @folding = folding
+    :set_spine(spine) => @spine = spine
+    :set_copies(copies) => @copies = copies
+  }
+}
+
+// The document as it would be after a change.
+pub fn Document.after(self, change: Change) -> Document {
+  var changed = copy self
+  changed.apply(change)
+  changed
+}
+
+pub fn Document.title(self) -> Text {
+  if @name.is_blank() { "Untitled" } else { @name.trim() }
+}

@@ -1,0 +1,23 @@
+// What happens to real paper when it's folded and read. The claims in sheets.stet are judged
+// against this, so it shares no code with them.
+import ./layout { Slot }
+import ./paper { Spine }
+import ./sheets { Sheet }
+
+// The pages that a reader meets from the front cover to the back. Each folded sheet is wrapped
+// round those that come after it, and each flat one lies on top of them.
+pub spec fn as_read(sheets: [Sheet], spine: Spine) -> [Slot] {
+  sheet = sheets.first() else return []
+  rest = as_read(sheets[1..], spine)
+
+  // When the fold is to the left of the front cover, that cover is the outside's right half. What's
+  // behind a right half is a left half, once the sheet is turned over.
+  match (sheet, spine) {
+    (:folded(outside, inside), :left) =>
+      [outside.right, inside.left] + rest + [inside.right, outside.left]
+    (:folded(outside, inside), :right) =>
+      [outside.left, inside.right] + rest + [inside.left, outside.right]
+    (:two_sided(front, back), _) => [front, back] + rest
+    (:one_sided(front), _) => [front] + rest
+  }
+}
