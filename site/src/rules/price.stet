@@ -1,0 +1,78 @@
+// What a document costs.
+import ./document { Document }
+import ./folded { as_read }
+import ./layout { Slot, pages_in }
+import ./paper { Paper, Spine }
+import ./sheets { Sheet, Side, impose }
+
+// The counts are for one copy, and `yen` is for all of the copies.
+pub data Bill { sheets: Int, color_sides: Int, mono_sides: Int, yen: Int }
+
+pub fn is_color(side: Side) -> Bool {
+  side.slots.any(slot => slot is :page(page) and page.is_color)
+}
+
+// A blank side still goes through the printer, so it costs as much as a black and white one.
+pub fn side_yen(side: Side, paper: Paper) -> Int {
+  claim result == if color_pages(side.slots) > 0 { paper.color_yen } else { paper.mono_yen }
+
+  if is_color(side) { paper.color_yen } else { paper.mono_yen }
+}
+
+pub fn bill(document: Document) -> Bill {
+  spec printed = impose(document)
+  claim result.sheets == printed.size
+  claim result.color_sides == printed.sum(sides_with_color)
+  claim result.color_sides + result.mono_sides == printed.sum(side_count)
+  claim result.yen
+    == document.copies * (
+      result.color_sides * document.paper.color_yen + result.mono_sides * document.paper.mono_yen
+    )
+
+  // Nobody pays for more color sides than they have color pages.
+  claim result.color_sides <= document.pages.selected().count(page => page.is_color)
+
+  sheets = impose(document)
+  var color_sides = 0, mono_sides = 0
+  for sheet in sheets {
+    sides = sheet.sides()
+    color_sides += sides.count(is_color)
+    mono_sides += sides.count(side => not is_color(side))
+  }
+
+  proof color_sides_are_needed(sheets, document.spine)
+  proof blanks_have_no_color(as_read(sheets, document.spine))
+  one_copy = color_sides * document.paper.color_yen + mono_sides * document.paper.mono_yen
+  Bill { sheets: sheets.size, color_sides, mono_sides, yen: document.copies * one_copy }
+}
+
+pub fn total_yen(documents: [Document]) -> Int { documents.sum(document => bill(document).yen) }
+
+spec fn color_pages(slots: [Slot]) -> Int {
+  slots.count(slot => slot is :page(page) and page.is_color)
+}
+
+spec fn side_count(sheet: Sheet) -> Int {
+  if sheet is :one_sided(_) { 1 } else { 2 }
+}
+
+spec fn sides_with_color(sheet: Sheet) -> Int {
+  match sheet {
+    :folded(outside, inside) => min(1, color_pages([outside.left, outside.right]))
+      + min(1, color_pages([inside.left, inside.right]))
+    :two_sided(front, back) => color_pages([front]) + color_pages([back])
+    :one_sided(front) => color_pages([front])
+  }
+}
+
+proof fn color_sides_are_needed(sheets: [Sheet], spine: Spine) {
+  claim sheets.sum(sides_with_color) <= color_pages(as_read(sheets, spine))
+
+  if sheets.size > 0 { color_sides_are_needed(sheets[1..], spine) }
+}
+
+proof fn blanks_have_no_color(slots: [Slot]) {
+  claim color_pages(slots) == pages_in(slots).count(page => page.is_color)
+
+  if slots.size > 0 { blanks_have_no_color(slots[..slots.size - 1]) }
+}

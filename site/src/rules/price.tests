@@ -1,0 +1,24 @@
+import ./examples { booklet }
+
+test "two color pages cost one color side if they share it, and two if they don't" {
+  covers = booklet(8, [:set_color(1, true), :set_color(8, true)])
+  expect bill(covers) == Bill { sheets: 2, color_sides: 1, mono_sides: 3, yen: 80 }
+  neighbors = booklet(8, [:set_color(1, true), :set_color(2, true)])
+  expect bill(neighbors) == Bill { sheets: 2, color_sides: 2, mono_sides: 2, yen: 120 }
+}
+
+test "a color page that's left out isn't charged" {
+  expect bill(booklet(5, [:set_color(5, true), :set_selected(5, false)])).yen == 20
+}
+
+test "color costs more on A3, and copies multiply the price" {
+  expect bill(booklet(4, [:set_color(1, true), :set_paper(:a3), :set_copies(7)])).yen == 630
+}
+
+test "a blank side is charged, but the back of a one-sided sheet isn't" {
+  expect bill(booklet(3, [:set_folding(:two_sided)])).yen == 40
+  expect bill(booklet(3, [:set_folding(:one_sided)])).yen == 30
+}
+
+expect total_yen([]) == 0
+expect total_yen([booklet(4), booklet(8, [:set_copies(2)])]) == 100
