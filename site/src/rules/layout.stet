@@ -6,6 +6,10 @@ import ./pages { Page, PageNumber }
 // there only to fill up the sheets.
 pub type Slot = page(Page) | blank(before: PageNumber) | filler
 
+pub fn Slot.number(self) -> Int? {
+  if self is :page(page) { page.number } else { none }
+}
+
 pub spec fn pages_in(slots: [Slot]) -> [Page] {
   slots.flat_map(slot => if slot is :page(page) { [page] } else { [] })
 }

@@ -1,0 +1,66 @@
+// Finds the two-page pictures whose halves won't face each other in the finished book.
+import ./document { Document }
+import ./layout { Slot, lay_out }
+import ./pages { Page, PageNumber }
+
+pub type Cause = page_turn | blank_between | left_out(PageNumber) | one_sided
+
+// A picture is known by its first page.
+pub data Split { key first: PageNumber, cause: Cause }
+
+// The front cover is at position 0 and faces nothing, so an open book shows an odd position and the
+// one after it.
+pub spec fn is_seen_whole(document: Document, first: Int) -> Bool {
+  slots = lay_out(document)
+  document.folding != :one_sided and any at in 0..slots.size - 1 {
+    at % 2 == 1 and holds(slots[at], first) and holds(slots[at + 1], first + 1)
+  }
+}
+
+spec fn holds(slot: Slot, number: Int) -> Bool { slot is :page(page) and page.number == number }
+
+// A picture that's left out altogether isn't split.
+pub fn splits(document: Document) -> List<Split> {
+  spec all = document.pages.all
+  claim every split in result { not is_seen_whole(document, split.first) }
+  claim every split in result { all[split.first - 1].half == :first }
+  claim every i in 1..all.size {
+    if all[i].half == :second and (all[i - 1].is_selected or all[i].is_selected) {
+      is_seen_whole(document, i) or result.any(split => split.first == i)
+    }
+  }
+
+  slots = lay_out(document)
+  broken = document.pages.all.filter(page => {
+    is_printed_picture(document, page)
+      and (document.folding == :one_sided or not faces_next(slots, page.number))
+  })
+
+  broken.map(page => Split { first: page.number, cause: cause(document, slots, page) })
+}
+
+fn is_printed_picture(document: Document, first: Page) -> Bool {
+  first.half == :first and (first.is_selected or document.pages.all[first.number].is_selected)
+}
+
+fn faces_next(slots: [Slot], number: Int) -> Bool {
+  claim result == any at in 0..slots.size - 1 {
+    at % 2 == 1 and holds(slots[at], number) and holds(slots[at + 1], number + 1)
+  }
+
+  for at in 1..slots.size - 1 by 2 {
+    if slots[at].number() == number and slots[at + 1].number() == number + 1 { return true }
+  }
+
+  false
+}
+
+fn cause(document: Document, slots: [Slot], first: Page) -> Cause {
+  second = document.pages.all[first.number]
+  if not first.is_selected { return :left_out(first.number) }
+  if not second.is_selected { return :left_out(second.number) }
+  if document.folding == :one_sided { return :one_sided }
+
+  at = slots.find(:page(first)) else panic("a selected page has no slot")
+  if slots[at + 1] == :page(second) { :page_turn } else { :blank_between }
+}
