@@ -29,6 +29,7 @@ pub type Change =
   | unpair(PageNumber)
   | set_blanks_before(PageNumber, BlankCount)
   | set_back_cover(Bool)
+  | join_pictures
   | set_paper(Paper)
   | set_folding(Folding)
   | set_spine(Spine)
@@ -46,10 +47,22 @@ pub fn Document.apply(edit self, change: Change) {
     :unpair(number) => @pages.unpair(number)
     :set_blanks_before(number, count) => @pages.set_blanks_before(number, count)
     :set_back_cover(has_back_cover) => @has_back_cover = has_back_cover
+    :join_pictures => @join_pictures()
     :set_paper(paper) => @paper = paper
     :set_folding(folding) => @folding = folding
     :set_spine(spine) => @spine = spine
     :set_copies(copies) => @copies = copies
+  }
+}
+
+fn Document.join_pictures(edit self) {
+  @pages.align_pictures()
+
+  // A back cover faces nothing, so it can't be half of a picture.
+  if @pages.selected() is [.., first, last]
+      and first.half == :first
+      and last.number == first.number + 1 {
+    @has_back_cover = false
   }
 }
 

@@ -103,3 +103,22 @@ pub fn Pages.unpair(edit self, number: PageNumber) {
   @all[first - 1].half = none
   @all[first].half = none
 }
+
+// Moves each picture onto facing pages, with one blank more or fewer just before it, and none
+// between its halves.
+pub fn Pages.align_pictures(edit self) {
+  var position = 0
+  for i in 0..@all.size {
+    if not @all[i].is_selected { continue }
+    if @all[i].half == :first and @all[i + 1].is_selected {
+      blanks = @all[i].blanks_before
+      if (position + blanks) % 2 == 0 {
+        @all[i].blanks_before = if blanks > 0 { blanks - 1 } else { 1 }
+      }
+
+      @all[i + 1].blanks_before = 0
+    }
+
+    position += @all[i].blanks_before + 1
+  }
+}
