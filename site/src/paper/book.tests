@@ -1,0 +1,54 @@
+import test_tabs { BrowserTab, css, open_tab }
+
+with test_tabs
+
+fn caption_on(tab: BrowserTab) -> Text { tab.texts(css(".caption")).join("") }
+
+// The display copy has its spine on the right, so a forward swipe goes from left to right.
+fn swipe(tab: BrowserTab, from: F64, to: F64) {
+  tab.point_at(css(".stage"), from, 100.0)
+  tab.pointer_down()
+  tab.point_at(css(".stage"), to, 100.0)
+  tab.pointer_up()
+}
+
+test "the buttons turn the book from cover to cover" {
+  tab = open_tab("/")
+  tab.click("Turn back")
+  expect tab.is_disabled("Turn back")
+  var captions: List<Text> = [caption_on(tab)]
+  while not tab.is_disabled("Turn the page") {
+    tab.click("Turn the page")
+    captions.push(caption_on(tab))
+  }
+
+  expect captions == [
+    "Front cover: page 1",
+    "Open at page 2 and page 3",
+    "Open at page 4 and blank",
+    "Open at page 5 and page 6",
+    "Open at page 7 and page 8",
+    "Open at page 9 and blank",
+    "Back cover: page 10",
+  ]
+}
+
+test "the left arrow goes forward in a book with its spine on the right" {
+  tab = open_tab("/")
+  tab.press_in(css(".stage"), "left")
+  expect tab.texts(css(".showing .folio")) == ["4", "blank"]
+  for _ in 0..4 { tab.press("right") }
+  expect tab.texts(css(".showing .folio")) == ["1"]
+}
+
+test "a swipe or a tap turns a leaf, and a swipe that's given up doesn't" {
+  tab = open_tab("/")
+  swipe(tab, 50.0, 300.0)
+  expect caption_on(tab) == "Open at page 4 and blank"
+  swipe(tab, 50.0, 80.0)
+  expect caption_on(tab) == "Open at page 4 and blank"
+  swipe(tab, 50.0, 50.0)
+  expect caption_on(tab) == "Open at page 5 and page 6"
+  swipe(tab, 300.0, 50.0)
+  expect caption_on(tab) == "Open at page 4 and blank"
+}
