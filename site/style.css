@@ -7,6 +7,7 @@
   --radius: 14px;
   --font-sans: ui-rounded, "Hiragino Maru Gothic ProN", system-ui, sans-serif;
 
+  --gutter: max(1rem, 2.5vw, (100vw - 72rem) / 2);
   --counter: light-dark(#f5f1e8, #171614);
   --mat: light-dark(#e5ded0, #2b2925);
   --ink: #26222e;
@@ -17,7 +18,22 @@
   --paper-shadow: 0 1px 2px #0003, 0 4px 10px #0002;
 }
 
-body { background: var(--counter) }
+html, body { background: var(--counter) }
+
+.screen {
+  display: flex;
+  flex: 1;
+  flex-direction: column;
+  gap: 1.25rem;
+  padding: 1.5rem var(--gutter) 2rem;
+}
+
+.panel {
+  padding: 1.1rem;
+  border-radius: var(--radius);
+  background: var(--card);
+  box-shadow: 0 0 0 1px var(--border);
+}
 
 /* Every control is large enough for a thumb. */
 button, a.button, input {
@@ -30,6 +46,13 @@ button, a.button {
   padding-inline: 1.1rem;
   font-weight: 600;
 }
+
+button:not(.primary, .ghost, .plain, .danger, [role=tab]), a.button:not(.primary) {
+  background: var(--card);
+  box-shadow: inset 0 0 0 1px var(--input);
+}
+
+button:not(:disabled):active, a.button:active { scale: 0.98 }
 
 button.icon {
   width: 3rem;

@@ -1,10 +1,12 @@
-// The first screen.
+// The first screen, for as long as the order is empty.
+import icons { Icon }
+import ./order
 import ./paper/book { Book }
 import ./rules/sample { sample_zine }
 
 const display_copy = sample_zine(0).after(:join_pictures)
 
-pub view Home() {
+pub view Welcome() {
   var turned = 1
 
   <section class="welcome">
@@ -13,6 +15,11 @@ pub view Home() {
       <p>
         "Describe your zine, and we'll arrange it on folded paper. You'll see each blank page, each picture that would be cut in two, and the price, while it's still free to change your mind."
       </p>
+      <div class="row">
+        <button class="large" on.click={_ = order.add(sample_zine(0))}>
+          <Icon name={icons.cat}/>"Try the sample"
+        </button>
+      </div>
     </div>
     <Book document={display_copy} turned={edit @turned}/>
   </section>

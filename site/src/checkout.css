@@ -1,0 +1,50 @@
+.checkout {
+  display: grid;
+  grid-template-columns: minmax(0, 1fr) 26rem;
+  gap: 2rem;
+  align-items: start;
+}
+
+.documents {
+  display: grid;
+  gap: 1rem;
+}
+
+.document {
+  display: grid;
+  grid-template-columns: 6.5rem minmax(0, 1fr) auto;
+  gap: 0.7rem 1.1rem;
+}
+
+.cover {
+  grid-row: span 3;
+  align-self: start;
+  box-shadow: var(--paper-shadow);
+}
+
+h2 {
+  font-size: 1.25rem;
+  overflow-wrap: anywhere;
+}
+
+.cost { font-size: 1.25rem }
+
+.actions {
+  display: flex;
+  flex-wrap: wrap;
+  grid-column: 2 / -1;
+  gap: 0.4rem;
+  align-items: center;
+}
+
+.actions .muted { margin-inline-end: auto }
+
+@media (width < 60rem) {
+  .checkout { grid-template-columns: minmax(0, 1fr) }
+}
+
+@media (width < 38rem) {
+  .document { grid-template-columns: 4rem minmax(0, 1fr) auto }
+  .cover { grid-row: auto }
+  .actions { grid-column: 1 / -1 }
+}

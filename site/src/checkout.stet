@@ -1,0 +1,52 @@
+// The whole order, with each of its documents.
+import icons { Icon }
+import widgets/toasts
+import ./order
+import ./paper/face { Face }
+import ./rules/document { Document, max_copies }
+import ./rules/layout { lay_out }
+import ./rules/price { bill }
+import ./stepper { Stepper }
+import ./words { format_of, yen }
+
+pub view Checkout() {
+  <h1>"Your order"</h1>
+  <div class="checkout">
+    <div class="documents">
+      for document in order.documents { <DocumentCard document={document}/> }
+    </div>
+  </div>
+}
+
+view DocumentCard(document: Document) {
+  live slots = lay_out(document)
+  live title = document.title()
+
+  fn remove() {
+    toasts.show("Removed “{@title}”. Undo brings it back.")
+    order.remove(document.id)
+  }
+
+  <article class="panel document">
+    <div class="cover"><Face slot={@slots.first() else :filler} document={document}/></div>
+    <hgroup>
+      <h2>{@title}</h2>
+      <p class="format">"{format_of(document)} · {@slots.size.with_noun("page", "pages")}"</p>
+    </hgroup>
+    <strong class="cost">{yen(bill(document).yen)}</strong>
+    <div class="actions">
+      <Stepper
+        label="Copies of {@title}"
+        count={document.copies}
+        most={max_copies}
+        on.set={order.change(document.id, :set_copies(value))}
+      />
+      <span class="muted">
+        if document.copies == 1 { "copy" } else { "copies" }
+      </span>
+      <button class="ghost icon" aria-label="Remove {@title}" on.click={remove()}>
+        <Icon name={icons.trash_2}/>
+      </button>
+    </div>
+  </article>
+}

@@ -1,0 +1,55 @@
+// The order, which is saved in the browser. Every change goes through here, so that it can be
+// undone.
+import json { Json }
+import storage
+import extra/undo
+import ./rules/document { Change, Document }
+import ./rules/price { total_yen }
+
+data Saved { documents: List<Document> = [], next_id: Int = 1 }
+Saved is Json
+
+// After another tab has changed the order, Undo would erase that tab's work.
+live store = storage.slot("order", Saved {}, on.outside_change: @history.clear())
+var history = undo.History<List<Document>>.new(max_steps: 200)
+
+pub live documents = @store.value.documents
+pub live yen = total_yen(@documents)
+pub live can_undo = @history.can_undo()
+pub live can_redo = @history.can_redo()
+
+// Returns the id that the document was given.
+pub fn add(document: Document) -> Int {
+  @history.record(@documents)
+  @store.change(saved => {
+    saved.documents.push(Document { ..document, id: saved.next_id })
+    saved.next_id += 1
+    saved.next_id - 1
+  })
+}
+
+pub fn change(id: Int, wanted: Change) {
+  before = copy @documents
+  @store.change(saved => {
+    if edit saved.documents.first_where(it => it.id == id) is some(document) {
+      document.apply(wanted)
+    }
+  })
+
+  if @documents != before { @history.record(before) }
+}
+
+pub fn remove(id: Int) {
+  @history.record(@documents)
+  @store.change(saved => saved.documents.retain(document => document.id != id))
+}
+
+pub fn go_back() {
+  var earlier = copy @documents
+  if @history.undo(edit earlier) { @store.change(saved => saved.documents = copy earlier) }
+}
+
+pub fn go_forward() {
+  var later = copy @documents
+  if @history.redo(edit later) { @store.change(saved => saved.documents = copy later) }
+}

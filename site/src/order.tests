@@ -1,0 +1,57 @@
+import test_tabs { css, open_tab }
+
+with test_tabs
+
+const copies = "Copies of Night Train Cats"
+
+// One copy of the sample has five color sides and one in black and white, so it costs ¥260.
+test "the order is priced by its copies, and outlasts a reload" {
+  tab = open_tab("/")
+  tab.click("Try the sample")
+  expect tab.texts(css(".format")) == ["B5 booklet, folded from B4 · 12 pages"]
+  expect tab.texts(css(".basket")) == ["Order ¥1,300"]
+  tab.click("{copies}: fewer")
+  tab.reload()
+  expect tab.texts(css(".cost")) == ["¥1,040"]
+}
+
+test "a number of copies that's out of range is refused" {
+  tab = open_tab("/")
+  tab.click("Try the sample")
+  for typed in ["0", "100"] {
+    tab.type(copies, typed)
+    tab.press("enter")
+    expect tab.value(copies) == "5"
+  }
+
+  expect tab.screen().contains("{copies} must be from 1 to 99.")
+}
+
+test "Undo brings back a document that was removed, and Redo removes it again" {
+  tab = open_tab("/")
+  tab.click("Try the sample")
+  tab.click("{copies}: more")
+  tab.click("Remove Night Train Cats")
+  expect tab.is_visible("Try the sample")
+  tab.click("Undo")
+  expect tab.value(copies) == "6"
+  tab.click("Redo")
+  expect tab.is_visible("Try the sample") and tab.is_disabled("Redo")
+}
+
+test "two tabs share the order, and neither can undo the other's work" {
+  first = open_tab("/")
+  first.click("Try the sample")
+  second = open_tab("/")
+  second.click("{copies}: more")
+  expect first.value(copies) == "6" and first.is_disabled("Undo")
+  first.click("{copies}: more")
+  expect second.value(copies) == "7"
+}
+
+test "a damaged order is set aside" {
+  tab = open_tab("/")
+  tab.store(:local, "order", `{"documents":[{"id":1,"pages":{"all":[{"number":7}]}}]}`)
+  tab.reload()
+  expect tab.is_visible("Try the sample")
+}
