@@ -35,6 +35,29 @@ html, body { background: var(--counter) }
   box-shadow: 0 0 0 1px var(--border);
 }
 
+h1 { font-size: clamp(1.3rem, 3vw, 1.75rem) }
+
+.lead {
+  max-width: 58rem;
+  color: var(--muted-foreground);
+}
+
+/* A grid of pages to tap. */
+.tiles {
+  display: grid;
+  grid-template-columns: repeat(auto-fill, minmax(clamp(5rem, 11vw, 7.5rem), 1fr));
+  gap: 1.3rem 1.1rem;
+}
+
+button.tile {
+  position: relative;
+  display: block;
+  padding: 0;
+  border-radius: 0;
+  box-shadow: var(--paper-shadow);
+  transition: opacity 0.15s, scale 0.15s;
+}
+
 /* Every control is large enough for a thumb. */
 button, a.button, input {
   min-height: 3rem;

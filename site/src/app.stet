@@ -3,6 +3,7 @@ import calls { CallError }
 import icons { Icon }
 import widgets/toasts
 import ./checkout { Checkout }
+import ./editor
 import ./order
 import ./welcome { Welcome }
 import ./words { yen }

@@ -1,6 +1,7 @@
 // The whole order, with each of its documents.
 import icons { Icon }
 import widgets/toasts
+import ./editor
 import ./order
 import ./paper/face { Face }
 import ./rules/document { Document, max_copies }
@@ -14,6 +15,9 @@ pub view Checkout() {
   <div class="checkout">
     <div class="documents">
       for document in order.documents { <DocumentCard document={document}/> }
+      <button class="large" on.click={editor.start_new()}>
+        <Icon name={icons.plus}/>"Add a document"
+      </button>
     </div>
   </div>
 }
@@ -44,6 +48,9 @@ view DocumentCard(document: Document) {
       <span class="muted">
         if document.copies == 1 { "copy" } else { "copies" }
       </span>
+      <button aria-label="Change {@title}" on.click={editor.open(document.id, :pages)}>
+        "Change"
+      </button>
       <button class="ghost icon" aria-label="Remove {@title}" on.click={remove()}>
         <Icon name={icons.trash_2}/>
       </button>

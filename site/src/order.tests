@@ -1,4 +1,5 @@
 import test_tabs { css, open_tab }
+import ./visits { order_sample }
 
 with test_tabs
 
@@ -6,8 +7,7 @@ const copies = "Copies of Night Train Cats"
 
 // One copy of the sample has five color sides and one in black and white, so it costs ¥260.
 test "the order is priced by its copies, and outlasts a reload" {
-  tab = open_tab("/")
-  tab.click("Try the sample")
+  tab = order_sample()
   expect tab.texts(css(".format")) == ["B5 booklet, folded from B4 · 12 pages"]
   expect tab.texts(css(".basket")) == ["Order ¥1,300"]
   tab.click("{copies}: fewer")
@@ -16,8 +16,7 @@ test "the order is priced by its copies, and outlasts a reload" {
 }
 
 test "a number of copies that's out of range is refused" {
-  tab = open_tab("/")
-  tab.click("Try the sample")
+  tab = order_sample()
   for typed in ["0", "100"] {
     tab.type(copies, typed)
     tab.press("enter")
@@ -28,8 +27,7 @@ test "a number of copies that's out of range is refused" {
 }
 
 test "Undo brings back a document that was removed, and Redo removes it again" {
-  tab = open_tab("/")
-  tab.click("Try the sample")
+  tab = order_sample()
   tab.click("{copies}: more")
   tab.click("Remove Night Train Cats")
   expect tab.is_visible("Try the sample")
@@ -40,8 +38,7 @@ test "Undo brings back a document that was removed, and Redo removes it again" {
 }
 
 test "two tabs share the order, and neither can undo the other's work" {
-  first = open_tab("/")
-  first.click("Try the sample")
+  first = order_sample()
   second = open_tab("/")
   second.click("{copies}: more")
   expect first.value(copies) == "6" and first.is_disabled("Undo")

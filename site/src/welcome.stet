@@ -1,6 +1,6 @@
 // The first screen, for as long as the order is empty.
 import icons { Icon }
-import ./order
+import ./editor
 import ./paper/book { Book }
 import ./rules/sample { sample_zine }
 
@@ -16,7 +16,10 @@ pub view Welcome() {
         "Describe your zine, and we'll arrange it on folded paper. You'll see each blank page, each picture that would be cut in two, and the price, while it's still free to change your mind."
       </p>
       <div class="row">
-        <button class="large" on.click={_ = order.add(sample_zine(0))}>
+        <button class="large primary" on.click={editor.start_new()}>
+          "Start a document"<Icon name={icons.arrow_right}/>
+        </button>
+        <button class="large" on.click={editor.start(sample_zine(0))}>
           <Icon name={icons.cat}/>"Try the sample"
         </button>
       </div>

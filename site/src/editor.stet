@@ -1,0 +1,98 @@
+// Takes the customer through one document, a step at a time.
+import icons { Icon }
+import router
+import widgets/tabs
+import ./app { Kiosk }
+import ./order
+import ./rules/document { Change, Document }
+import ./rules/layout { lay_out }
+import ./rules/pages { Pages }
+import ./rules/pictures { splits }
+import ./rules/price { bill }
+import ./steps/selection { PagesStep }
+import ./words { yen }
+
+pub table Step | label: Str | heading: Str {
+  pages        | "Pages"    | "Which pages are you printing?"
+}
+
+pub fn open(id: Int, step: Step) { router.push("/documents/{id}/{step.name}") }
+
+pub fn start(document: Document) { open(order.add(document), :pages) }
+
+pub fn start_new() { start(Document { id: 0, pages: Pages(8) }) }
+
+// The step is in the path, so Back returns to the one before.
+view Editor(id: Int, step: Step) at "/documents/{id}/{step}" in Kiosk {
+  <title>"{step.label} · Konbini Print"</title>
+  if order.documents.first_where(document => document.id == id) is some(document) {
+    <tabs.Tabs
+      id="steps"
+      class="steps"
+      aria-label="Steps"
+      items={Step.all}
+      selected={step}
+      on.select={open(id, value)}
+    >
+      view label(item) {
+        <span class="step-number" aria-hidden="true">{Int(item) + 1}</span>
+        <span class="step-name">{item.label}</span>
+      }
+    </tabs.Tabs>
+    <main class="screen">
+      <tabs.Panel id="steps" class="step">
+        <h1>{step.heading}</h1>
+        <StepBody step={step} document={document} on.change={order.change(id, value)}/>
+      </tabs.Panel>
+    </main>
+    <Footer step={step} document={document}/>
+  } else {
+    <main class="screen">
+      <div class="empty">
+        <h1>"This document isn't in your order."</h1>
+        <a class="button" href="/">"Go to your order"</a>
+      </div>
+    </main>
+  }
+}
+
+view StepBody(step: Step, document: Document, on.change: Change) {
+  match step {
+    :pages => <PagesStep document={document} on.change={on.change(value)}/>
+  }
+}
+
+view Footer(step: Step, document: Document) {
+  live previous = Step.all.get(Int(step) - 1)
+  live next = Step.all.get(Int(step) + 1)
+
+  fn go_to(target: Step?) {
+    if target is some(other) { open(document.id, other) } else { router.push("/") }
+  }
+
+  <footer class="bottom">
+    <button class="large back" on.click={go_to(@previous)}>
+      <Icon name={icons.arrow_left}/><span>"Back"</span>
+    </button>
+    <Meter document={document}/>
+    <button class="large primary" on.click={go_to(@next)}>
+      if @next is none { "Done" } else { "Next" }
+      <Icon name={icons.arrow_right}/>
+    </button>
+  </footer>
+}
+
+// The machine's display, which follows every tap.
+view Meter(document: Document) {
+  live cost = bill(document)
+  live split_count = splits(document).size
+
+  <dl class="meter">
+    <div><dt>"Sheets"</dt><dd>{@cost.sheets}</dd></div>
+    <div><dt>"Blanks"</dt><dd>{lay_out(document).count(slot => slot is not :page(_))}</dd></div>
+    <div class.alarm={@split_count > 0}><dt>"Split"</dt><dd>{@split_count}</dd></div>
+    <div class="price">
+      <dt>{document.copies.with_noun("copy", "copies")}</dt><dd>{yen(@cost.yen)}</dd>
+    </div>
+  </dl>
+}

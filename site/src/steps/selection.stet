@@ -1,0 +1,53 @@
+// The step that says how long the file is, and which of its pages to print.
+import icons { Icon }
+import ../paper/face { PageFace }
+import ../rules/document { Change, Document }
+import ../rules/pages { max_pages }
+import ../rules/ranges
+import ../stepper { Stepper }
+
+pub view PagesStep(document: Document, on.change: Change) {
+  live selected = document.pages.selected().map(page => page.number)
+
+  <div class="panel fields">
+    <label class="name">
+      "Title"
+      <input
+        maxlength="60"
+        placeholder="Untitled"
+        value={document.name}
+        on.change={on.change(:rename(value))}
+      />
+    </label>
+    <div class="field">
+      <span aria-hidden="true">"Pages in the file"</span>
+      <Stepper
+        label="Pages in the file"
+        count={document.pages.count()}
+        most={max_pages}
+        on.set={on.change(:resize(value))}
+      />
+    </div>
+  </div>
+  <p class="lead">
+    if @selected.is_empty() {
+      "No pages are selected. Tap the ones to print."
+    } else {
+      "Printing {@selected.size} of {document.pages.count()}: {ranges.write(@selected)}. Tap a page to leave it out or bring it back."
+    }
+  </p>
+  <div class="tiles">
+    for page in document.pages.all {
+      <button
+        class="plain tile"
+        class.left-out={not page.is_selected}
+        aria-label="Print page {page.number}"
+        aria-pressed={page.is_selected}
+        on.click={on.change(:set_selected(page.number, not page.is_selected))}
+      >
+        <PageFace page={page} document={document}/>
+        if page.is_selected { <span class="tick"><Icon name={icons.check}/></span> }
+      </button>
+    }
+  </div>
+}

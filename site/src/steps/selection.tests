@@ -1,0 +1,36 @@
+import test_tabs { css, open_tab }
+import ../visits { enter, meter, open_new }
+
+with test_tabs
+
+test "a ninth page needs a third sheet, until a page is left out" {
+  tab = open_new(8)
+  expect meter(tab) == ["2", "0", "0", "¥40"]
+  tab.click("Pages in the file: more")
+  expect meter(tab) == ["3", "3", "0", "¥60"]
+  tab.click("Print page 4")
+  expect meter(tab) == ["2", "0", "0", "¥40"]
+  expect tab.has_text(css(".lead"), "Printing 8 of 9: 1-3, 5-9.")
+}
+
+test "a title that's typed just before leaving is kept" {
+  tab = open_new(4)
+  tab.type("Title", "Moth Club")
+  tab.click("Back")
+  expect tab.texts(css(".document h2")) == ["Moth Club"]
+}
+
+test "Undo brings back the marks on pages that a shorter file had dropped" {
+  tab = open_new(8)
+  tab.click("Print page 7")
+  enter(tab, "Pages in the file", "2")
+  tab.click("Undo")
+  expect tab.has_text(css(".lead"), "Printing 7 of 8: 1-6, 8.")
+}
+
+test "an address of a document that has gone leads back to the order" {
+  tab = open_tab("/documents/7/pages")
+  expect tab.is_visible("This document isn't in your order.")
+  tab.click("Go to your order")
+  expect tab.is_visible("Start a document")
+}

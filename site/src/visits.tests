@@ -1,0 +1,34 @@
+// Helpers for the page tests.
+import test_tabs { BrowserTab, css, open_tab }
+
+// Opens the sample at its first step.
+pub fn open_sample() -> BrowserTab {
+  tab = open_tab("/")
+  tab.click("Try the sample")
+  tab
+}
+
+// Opens an order that has just the sample in it.
+pub fn order_sample() -> BrowserTab {
+  tab = open_sample()
+  tab.click(css(".basket"))
+  tab
+}
+
+// Starts a B4 booklet with its spine on the right, and stays at its first step.
+pub fn open_new(page_count: Int) -> BrowserTab {
+  tab = open_tab("/")
+  tab.click("Start a document")
+  enter(tab, "Pages in the file", "{page_count}")
+  tab
+}
+
+pub fn enter(tab: BrowserTab, field: Str, text: Str) {
+  tab.type(field, text)
+  tab.press("enter")
+}
+
+pub fn go_to(tab: BrowserTab, step: Str) { tab.click(css(".step-name", text: step)) }
+
+// The sheets, the blanks, the split pictures and the price.
+pub fn meter(tab: BrowserTab) -> List<Text> { tab.texts(css(".meter dd")) }
