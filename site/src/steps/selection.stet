@@ -5,8 +5,10 @@ import ../rules/document { Change, Document }
 import ../rules/pages { max_pages }
 import ../rules/ranges
 import ../stepper { Stepper }
+import ./range_pad { RangePad }
 
 pub view PagesStep(document: Document, on.change: Change) {
+  var is_entering_range = false
   live selected = document.pages.selected().map(page => page.number)
 
   <div class="panel fields">
@@ -28,7 +30,21 @@ pub view PagesStep(document: Document, on.change: Change) {
         on.set={on.change(:resize(value))}
       />
     </div>
+    <button on.click={@is_entering_range = true}>
+      <Icon name={icons.calculator}/>"Enter a range"
+    </button>
   </div>
+  if @is_entering_range {
+    <RangePad
+      current={ranges.write(@selected)}
+      page_count={document.pages.count()}
+      on.accept={
+        on.change(:select_only(value))
+        @is_entering_range = false
+      }
+      on.close={@is_entering_range = false}
+    />
+  }
   <p class="lead">
     if @selected.is_empty() {
       "No pages are selected. Tap the ones to print."
