@@ -49,6 +49,9 @@ h1 { font-size: clamp(1.3rem, 3vw, 1.75rem) }
   gap: 1.3rem 1.1rem;
 }
 
+/* Pages are set out in the direction that they're read, so that a picture's halves meet. */
+.tiles.spine-right { direction: rtl }
+
 button.tile {
   position: relative;
   display: block;

@@ -48,7 +48,7 @@ view DocumentCard(document: Document) {
       <span class="muted">
         if document.copies == 1 { "copy" } else { "copies" }
       </span>
-      <button aria-label="Change {@title}" on.click={editor.open(document.id, :pages)}>
+      <button aria-label="Change {@title}" on.click={editor.open(document.id, :paper)}>
         "Change"
       </button>
       <button class="ghost icon" aria-label="Remove {@title}" on.click={remove()}>

@@ -9,16 +9,18 @@ import ./rules/layout { lay_out }
 import ./rules/pages { Pages }
 import ./rules/pictures { splits }
 import ./rules/price { bill }
+import ./steps/format { FormatStep }
 import ./steps/selection { PagesStep }
 import ./words { yen }
 
 pub table Step | label: Str | heading: Str {
+  paper        | "Paper"    | "What are you making?"
   pages        | "Pages"    | "Which pages are you printing?"
 }
 
 pub fn open(id: Int, step: Step) { router.push("/documents/{id}/{step.name}") }
 
-pub fn start(document: Document) { open(order.add(document), :pages) }
+pub fn start(document: Document) { open(order.add(document), :paper) }
 
 pub fn start_new() { start(Document { id: 0, pages: Pages(8) }) }
 
@@ -58,6 +60,7 @@ view Editor(id: Int, step: Step) at "/documents/{id}/{step}" in Kiosk {
 
 view StepBody(step: Step, document: Document, on.change: Change) {
   match step {
+    :paper => <FormatStep document={document} on.change={on.change(value)}/>
     :pages => <PagesStep document={document} on.change={on.change(value)}/>
   }
 }
@@ -88,7 +91,7 @@ view Meter(document: Document) {
   live split_count = splits(document).size
 
   <dl class="meter">
-    <div><dt>"Sheets"</dt><dd>{@cost.sheets}</dd></div>
+    <div><dt>"Sheets each"</dt><dd>{@cost.sheets}</dd></div>
     <div><dt>"Blanks"</dt><dd>{lay_out(document).count(slot => slot is not :page(_))}</dd></div>
     <div class.alarm={@split_count > 0}><dt>"Split"</dt><dd>{@split_count}</dd></div>
     <div class="price">

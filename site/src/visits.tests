@@ -15,10 +15,11 @@ pub fn order_sample() -> BrowserTab {
   tab
 }
 
-// Starts a B4 booklet with its spine on the right, and stays at its first step.
+// Starts a B4 booklet with its spine on the right, and stays at the step for its pages.
 pub fn open_new(page_count: Int) -> BrowserTab {
   tab = open_tab("/")
   tab.click("Start a document")
+  go_to(tab, "Pages")
   enter(tab, "Pages in the file", "{page_count}")
   tab
 }
@@ -29,6 +30,8 @@ pub fn enter(tab: BrowserTab, field: Str, text: Str) {
 }
 
 pub fn go_to(tab: BrowserTab, step: Str) { tab.click(css(".step-name", text: step)) }
+
+pub fn choose(tab: BrowserTab, title: Str) { tab.click(css(".choice strong", text: title)) }
 
 // The sheets, the blanks, the split pictures and the price.
 pub fn meter(tab: BrowserTab) -> List<Text> { tab.texts(css(".meter dd")) }

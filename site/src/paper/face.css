@@ -7,6 +7,7 @@
   overflow: hidden;
   background: white;
   color: var(--ink);
+  direction: ltr;
 }
 
 .art {

@@ -52,7 +52,7 @@ pub view PagesStep(document: Document, on.change: Change) {
       "Printing {@selected.size} of {document.pages.count()}: {ranges.write(@selected)}. Tap a page to leave it out or bring it back."
     }
   </p>
-  <div class="tiles">
+  <div class="tiles spine-{document.spine.name}">
     for page in document.pages.all {
       <button
         class="plain tile"

@@ -16,7 +16,7 @@ test "a ninth page needs a third sheet, until a page is left out" {
 test "a title that's typed just before leaving is kept" {
   tab = open_new(4)
   tab.type("Title", "Moth Club")
-  tab.click("Back")
+  tab.click(css(".basket"))
   expect tab.texts(css(".document h2")) == ["Moth Club"]
 }
 
