@@ -9,6 +9,7 @@ import ./rules/layout { lay_out }
 import ./rules/pages { Pages }
 import ./rules/pictures { splits }
 import ./rules/price { bill }
+import ./steps/color { ColorStep }
 import ./steps/format { FormatStep }
 import ./steps/selection { PagesStep }
 import ./words { yen }
@@ -16,6 +17,7 @@ import ./words { yen }
 pub table Step | label: Str | heading: Str {
   paper        | "Paper"    | "What are you making?"
   pages        | "Pages"    | "Which pages are you printing?"
+  color        | "Color"    | "Which pages are in color?"
 }
 
 pub fn open(id: Int, step: Step) { router.push("/documents/{id}/{step.name}") }
@@ -62,6 +64,13 @@ view StepBody(step: Step, document: Document, on.change: Change) {
   match step {
     :paper => <FormatStep document={document} on.change={on.change(value)}/>
     :pages => <PagesStep document={document} on.change={on.change(value)}/>
+    _ if document.pages.selected().is_empty() => {
+      <div class="empty">
+        <p>"No pages are selected, so there's nothing to print yet."</p>
+        <button on.click={open(document.id, :pages)}>"Choose pages"</button>
+      </div>
+    }
+    :color => <ColorStep document={document} on.change={on.change(value)}/>
   }
 }
 

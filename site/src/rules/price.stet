@@ -48,6 +48,12 @@ pub fn bill(document: Document) -> Bill {
 
 pub fn total_yen(documents: [Document]) -> Int { documents.sum(document => bill(document).yen) }
 
+// The pages whose sides already cost the color price.
+pub fn free_to_color(document: Document) -> List<Int> {
+  color_sides = impose(document).flat_map(sheet => sheet.sides()).filter(is_color)
+  color_sides.flat_map(side => side.slots.filter_map(slot => slot.number()))
+}
+
 spec fn color_pages(slots: [Slot]) -> Int {
   slots.count(slot => slot is :page(page) and page.is_color)
 }

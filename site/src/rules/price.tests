@@ -1,4 +1,6 @@
+import ./document { Change }
 import ./examples { booklet }
+import ./pages { PageNumber }
 
 test "two color pages cost one color side if they share it, and two if they don't" {
   covers = booklet(8, [:set_color(1, true), :set_color(8, true)])
@@ -22,3 +24,14 @@ test "a blank side is charged, but the back of a one-sided sheet isn't" {
 
 expect total_yen([]) == 0
 expect total_yen([booklet(4), booklet(8, [:set_copies(2)])]) == 100
+
+test "a page is free to color just when that leaves the price alone" (
+  count: PageNumber,
+  changes: List<Change>,
+) {
+  document = booklet(count, changes)
+  (free, yen) = (free_to_color(document), bill(document).yen)
+  for page in document.pages.selected().first_items(6) {
+    expect free.has(page.number) == (bill(document.after(:set_color(page.number, true))).yen == yen)
+  }
+}
