@@ -10,6 +10,7 @@ import ./rules/pages { Pages }
 import ./rules/pictures { splits }
 import ./rules/price { bill }
 import ./steps/color { ColorStep }
+import ./steps/facing { FacingStep }
 import ./steps/format { FormatStep }
 import ./steps/selection { PagesStep }
 import ./words { yen }
@@ -18,6 +19,7 @@ pub table Step | label: Str | heading: Str {
   paper        | "Paper"    | "What are you making?"
   pages        | "Pages"    | "Which pages are you printing?"
   color        | "Color"    | "Which pages are in color?"
+  pictures     | "Pictures" | "Do any pictures run across two pages?"
 }
 
 pub fn open(id: Int, step: Step) { router.push("/documents/{id}/{step.name}") }
@@ -71,6 +73,7 @@ view StepBody(step: Step, document: Document, on.change: Change) {
       </div>
     }
     :color => <ColorStep document={document} on.change={on.change(value)}/>
+    :pictures => <FacingStep document={document} on.change={on.change(value)}/>
   }
 }
 
