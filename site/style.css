@@ -35,7 +35,31 @@ html, body { background: var(--counter) }
   box-shadow: 0 0 0 1px var(--border);
 }
 
+h1, h2, h3, p { margin: 0 }
 h1 { font-size: clamp(1.3rem, 3vw, 1.75rem) }
+
+.notice {
+  display: grid;
+  grid-template-columns: auto 1fr;
+  gap: 0.6rem;
+  align-items: center;
+  padding: 0.7rem 0.9rem;
+  border-radius: var(--radius);
+  font-size: 0.95rem;
+  font-weight: 600;
+}
+
+.notice button { grid-column: 1 / -1 }
+
+.notice.bad {
+  background: light-dark(#fde0d8, #4a1d15);
+  color: light-dark(#8f1f0f, #ffc4b8);
+}
+
+.notice.good {
+  background: light-dark(#d5efe4, #123a31);
+  color: light-dark(#07584d, #a5ecd6);
+}
 
 .lead {
   max-width: 58rem;

@@ -9,6 +9,7 @@ import ./rules/layout { lay_out }
 import ./rules/pages { Pages }
 import ./rules/pictures { splits }
 import ./rules/price { bill }
+import ./steps/blanks { BlanksStep }
 import ./steps/color { ColorStep }
 import ./steps/facing { FacingStep }
 import ./steps/format { FormatStep }
@@ -20,6 +21,7 @@ pub table Step | label: Str | heading: Str {
   pages        | "Pages"    | "Which pages are you printing?"
   color        | "Color"    | "Which pages are in color?"
   pictures     | "Pictures" | "Do any pictures run across two pages?"
+  blanks       | "Blanks"   | "Where should the blank pages go?"
 }
 
 pub fn open(id: Int, step: Step) { router.push("/documents/{id}/{step.name}") }
@@ -74,6 +76,7 @@ view StepBody(step: Step, document: Document, on.change: Change) {
     }
     :color => <ColorStep document={document} on.change={on.change(value)}/>
     :pictures => <FacingStep document={document} on.change={on.change(value)}/>
+    :blanks => <BlanksStep document={document} on.change={on.change(value)}/>
   }
 }
 

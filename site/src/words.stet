@@ -1,5 +1,6 @@
 // Phrases that several screens use.
 import ./rules/document { Document }
+import ./rules/pictures { Split }
 
 pub fn yen(amount: Int) -> Text { "¥{amount.with_commas()}" }
 
@@ -10,4 +11,17 @@ pub fn format_of(document: Document) -> Text {
     :two_sided => "{paper.label}, two-sided"
     :one_sided => "{paper.label}, one-sided"
   }
+}
+
+pub fn picture_name(first: Int) -> Text { "pages {first}–{first + 1}" }
+
+pub fn explain_split(split: Split) -> Text {
+  problem = match split.cause {
+    :page_turn => "are split by a page turn"
+    :blank_between => "have a blank between them"
+    :left_out(number) => "are one picture, but page {number} is left out"
+    :one_sided => "can't face each other on one-sided sheets"
+  }
+
+  "Pages {split.first}–{split.first + 1} {problem}."
 }

@@ -8,6 +8,10 @@ pub type Cause = page_turn | blank_between | left_out(PageNumber) | one_sided
 // A picture is known by its first page.
 pub data Split { key first: PageNumber, cause: Cause }
 
+pub fn Split.has(self, slot: Slot) -> Bool {
+  slot.number() is some(number) and @first <= number <= @first + 1
+}
+
 // The front cover is at position 0 and faces nothing, so an open book shows an odd position and the
 // one after it.
 pub spec fn is_seen_whole(document: Document, first: Int) -> Bool {

@@ -1,0 +1,75 @@
+// Warns of split pictures, and offers the changes that would help.
+import icons { Icon }
+import ../rules/document { Change, Document }
+import ../rules/offers { Offer, shortlist }
+import ../rules/pictures { Split }
+import ../words { explain_split, picture_name, yen }
+
+pub view Advice(document: Document, found: [Split], helpful: [Offer], on.change: Change) {
+  <aside class="advice">
+    <div class="warnings" role="status">
+      for split in found {
+        <div class="notice bad">
+          <Icon name={icons.triangle_alert}/>
+          <p>{explain_split(split)}</p>
+          if split.cause is :left_out(number) {
+            <button on.click={on.change(:set_selected(number, true))}>
+              "Print page {number} too"
+            </button>
+          }
+        </div>
+      }
+      if found.is_empty() {
+        <div class="notice good">
+          <Icon name={icons.circle_check}/><p>"No pictures are split."</p>
+        </div>
+      }
+    </div>
+    for i, offer in shortlist(helpful) key i {
+      <button class="offer" on.click={on.change(offer.change)}>
+        <span>
+          <strong>{describe(offer.change, document)}</strong>" "<small>{benefit(offer)}</small>
+        </span>
+        " "
+        <span class="difference" class.dearer={offer.extra_yen > 0}>
+          {difference(offer.extra_yen)}
+        </span>
+      </button>
+    }
+    if document.folding != :one_sided and document.pages.selected() is [_, .., last] {
+      <label class="panel back-cover">
+        <input
+          type="checkbox"
+          role="switch"
+          checked={document.has_back_cover}
+          on.change={on.change(:set_back_cover(checked))}
+        />
+        <span>"Page {last.number} is the back cover, so fillers go before it"</span>
+      </label>
+    }
+  </aside>
+}
+
+fn describe(change: Change, document: Document) -> Text {
+  match change {
+    :set_blanks_before(number, count) if count < document.pages.all[number - 1].blanks_before =>
+      "Take out a blank before page {number}"
+    :set_blanks_before(number, _) => "Put a blank before page {number}"
+    :set_back_cover(_) => "Make the last page the back cover"
+    _ if document.after(change).has_back_cover != document.has_back_cover =>
+      "Move the blanks, and do without a back cover"
+    else => "Move the blanks for me"
+  }
+}
+
+fn benefit(offer: Offer) -> Text {
+  match offer.joins[..] {
+    [] => "Prints fewer sides, or fewer in color"
+    [first] => "Joins {picture_name(first)}"
+    else => "Joins {offer.joins.size} pictures"
+  }
+}
+
+fn difference(extra: Int) -> Text {
+  if extra == 0 { "Same price" } else if extra > 0 { "+{yen(extra)}" } else { "Save {yen(-extra)}" }
+}

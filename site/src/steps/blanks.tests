@@ -1,0 +1,80 @@
+import test_tabs { BrowserTab, css }
+import ../visits { choose, go_to, meter, open_new, open_sample }
+
+with test_tabs
+
+fn book(tab: BrowserTab) -> Text { tab.texts(css(".opening .folio")).join(" ") }
+
+fn take_offer(tab: BrowserTab, title: Str) { tab.click(css(".offer strong", text: title)) }
+
+test "the sample's split picture is explained, and an offer joins it at the price it names" {
+  tab = open_sample()
+  go_to(tab, "Blanks")
+  expect book(tab) == "1 2 3 4 5 6 7 8 9 filler filler 10"
+  expect tab.texts(css(".broken .folio")) == ["5", "6"]
+  expect tab.texts(css(".notice")) == ["Pages 5–6 are split by a page turn."]
+  expect tab.texts(css(".offer")) == [
+    "Put a blank before page 4 Joins pages 5–6 Save ¥200",
+    "Put a blank before page 5 Joins pages 5–6 Save ¥200",
+  ]
+  expect tab.texts(css(".slot:has(.primary) .folio")) == ["4", "5"]
+
+  take_offer(tab, "Put a blank before page 5")
+  expect book(tab) == "1 2 3 4 blank 5 6 7 8 9 filler 10"
+  expect tab.texts(css(".opening:nth-child(4) .folio")) == ["5", "6"]
+  expect tab.has_text(css(".lead"), "10 pages + 1 blank + 1 filler = 12.")
+  expect tab.is_visible("No pictures are split.")
+  expect meter(tab) == ["3", "2", "0", "¥1,100"]
+}
+
+test "blanks are added up to three in a row, and taken away again" {
+  tab = open_new(4)
+  go_to(tab, "Blanks")
+  for _ in 0..3 { tab.click("Add a blank before page 2") }
+  expect book(tab) == "1 blank blank blank 2 3 4 filler"
+  expect tab.is_disabled("Add a blank before page 2")
+  for _ in 0..3 {
+    tab.click(css(".opening:nth-child(2) .slot:first-child button"))
+  }
+
+  expect book(tab) == "1 2 3 4"
+}
+
+test "the fillers move inside a back cover" {
+  tab = open_new(6)
+  go_to(tab, "Blanks")
+  expect book(tab) == "1 2 3 4 5 6 filler filler"
+  tab.click("Page 6 is the back cover, so fillers go before it")
+  expect book(tab) == "1 2 3 4 5 filler filler 6"
+}
+
+test "an offer owns up to needing another sheet, and to giving up the back cover" {
+  tab = open_new(4)
+  go_to(tab, "Pictures")
+  tab.click("Link pages 3 and 4")
+  go_to(tab, "Blanks")
+  tab.click(css(".back-cover input"))
+  expect tab.texts(css(".offer"))
+    == ["Move the blanks, and do without a back cover Joins pages 3–4 +¥20"]
+  tab.click(css(".offer"))
+  expect book(tab) == "1 2 blank 3 4 filler filler filler"
+}
+
+test "a picture's missing half can be brought back" {
+  tab = open_sample()
+  go_to(tab, "Pages")
+  tab.click("Print page 3")
+  go_to(tab, "Blanks")
+  expect tab.texts(css(".notice p")) == ["Pages 2–3 are one picture, but page 3 is left out."]
+  tab.click("Print page 3 too")
+  expect tab.texts(css(".notice p")) == ["Pages 5–6 are split by a page turn."]
+}
+
+test "one-sided sheets have no blanks to place" {
+  tab = open_sample()
+  choose(tab, "Flat, one-sided")
+  go_to(tab, "Blanks")
+  expect book(tab) == "1 2 3 4 5 6 7 8 9 10"
+  expect tab.count(css(".desk button")) == 0
+  expect tab.texts(css(".notice"))[0] == "Pages 2–3 can't face each other on one-sided sheets."
+}
