@@ -14,6 +14,7 @@ import ./steps/color { ColorStep }
 import ./steps/facing { FacingStep }
 import ./steps/format { FormatStep }
 import ./steps/selection { PagesStep }
+import ./steps/tray { TrayStep }
 import ./words { yen }
 
 pub table Step | label: Str | heading: Str {
@@ -22,6 +23,7 @@ pub table Step | label: Str | heading: Str {
   color        | "Color"    | "Which pages are in color?"
   pictures     | "Pictures" | "Do any pictures run across two pages?"
   blanks       | "Blanks"   | "Where should the blank pages go?"
+  sheets       | "Sheets"   | "This is what comes out of the machine."
 }
 
 pub fn open(id: Int, step: Step) { router.push("/documents/{id}/{step.name}") }
@@ -77,6 +79,7 @@ view StepBody(step: Step, document: Document, on.change: Change) {
     :color => <ColorStep document={document} on.change={on.change(value)}/>
     :pictures => <FacingStep document={document} on.change={on.change(value)}/>
     :blanks => <BlanksStep document={document} on.change={on.change(value)}/>
+    :sheets => <TrayStep document={document}/>
   }
 }
 

@@ -25,3 +25,13 @@ pub fn explain_split(split: Split) -> Text {
 
   "Pages {split.first}–{split.first + 1} {problem}."
 }
+
+pub fn assembly(document: Document) -> Text {
+  match document.folding {
+    :booklet =>
+      "Stack them in order with the insides up and sheet 1 at the bottom, then fold them together."
+    :two_sided =>
+      "Stack them in order with sheet 1 on top, then staple the {document.spine.name} edge."
+    :one_sided => "They come out ready to use."
+  }
+}

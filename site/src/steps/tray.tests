@@ -1,0 +1,36 @@
+import test_tabs { css }
+import ../visits { choose, go_to, open_new, open_sample }
+
+with test_tabs
+
+test "the sample's sheets show their pages from left to right, and each side's price" {
+  tab = open_sample()
+  go_to(tab, "Sheets")
+  expect tab.has_text(css(".lead"), "Each copy is 3 sheets of B4.")
+  expect tab.texts(css(".side .folio")).join(" ") == "1 10 filler 2 3 filler 9 4 5 8 7 6"
+  expect tab.texts(css("figcaption")) == [
+    "Outside Color ¥50",
+    "Inside Color ¥50",
+    "Outside Color ¥50",
+    "Inside B&W ¥10",
+    "Outside Color ¥50",
+    "Inside Color ¥50",
+  ]
+}
+
+test "a spine on the left mirrors every side" {
+  tab = open_new(8)
+  go_to(tab, "Paper")
+  choose(tab, "Spine on the left")
+  go_to(tab, "Sheets")
+  expect tab.texts(css(".side .folio")).join(" ") == "8 1 2 7 6 3 4 5"
+}
+
+test "a flat sheet has a front and a back" {
+  tab = open_new(1)
+  go_to(tab, "Paper")
+  choose(tab, "Flat, two-sided")
+  go_to(tab, "Sheets")
+  expect tab.texts(css(".side .folio")) == ["1", "filler"]
+  expect tab.texts(css("figcaption")) == ["Front B&W ¥10", "Back B&W ¥10"]
+}
