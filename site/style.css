@@ -25,7 +25,7 @@ html, body { background: var(--counter) }
   flex: 1;
   flex-direction: column;
   gap: 1.25rem;
-  padding: 1.5rem var(--gutter) 2rem;
+  padding: 1.2rem var(--gutter) 1.5rem;
 }
 
 .panel {
@@ -61,10 +61,7 @@ h1 { font-size: clamp(1.3rem, 3vw, 1.75rem) }
   color: light-dark(#07584d, #a5ecd6);
 }
 
-.lead {
-  max-width: 58rem;
-  color: var(--muted-foreground);
-}
+.lead { color: var(--muted-foreground) }
 
 /* A grid of pages to tap. */
 .tiles {

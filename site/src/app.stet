@@ -10,7 +10,7 @@ import ./words { yen }
 
 pub view Kiosk(children: view()) {
   <div class="kiosk">
-    <header class="top">
+    <header id="top" class="top">
       <a class="logo" href="/">
         <img src="/icon.svg" alt="" width="40" height="40"/><span>"Konbini Print"</span>
       </a>

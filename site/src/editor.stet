@@ -13,6 +13,7 @@ import ./steps/blanks { BlanksStep }
 import ./steps/color { ColorStep }
 import ./steps/facing { FacingStep }
 import ./steps/format { FormatStep }
+import ./steps/review { ReviewStep }
 import ./steps/selection { PagesStep }
 import ./steps/tray { TrayStep }
 import ./words { yen }
@@ -24,16 +25,23 @@ pub table Step | label: Str | heading: Str {
   pictures     | "Pictures" | "Do any pictures run across two pages?"
   blanks       | "Blanks"   | "Where should the blank pages go?"
   sheets       | "Sheets"   | "This is what comes out of the machine."
+  review       | "Review"   | "Read it through before you pay."
 }
 
-pub fn open(id: Int, step: Step) { router.push("/documents/{id}/{step.name}") }
+pub fn open(id: Int, step: Step) { router.push("/documents/{id}?step={step.name}") }
 
 pub fn start(document: Document) { open(order.add(document), :paper) }
 
 pub fn start_new() { start(Document { id: 0, pages: Pages(8) }) }
 
-// The step is in the path, so Back returns to the one before.
-view Editor(id: Int, step: Step) at "/documents/{id}/{step}" in Kiosk {
+// The step is in the query string, so Back returns to the one before, and the tabs keep the focus.
+view Editor(id: Int, step: Step = :paper) at "/documents/{id}" in Kiosk {
+  task show_top {
+    restart on step
+
+    Window.scroll_into_view("top")
+  }
+
   <title>"{step.label} · Konbini Print"</title>
   if order.documents.first_where(document => document.id == id) is some(document) {
     <tabs.Tabs
@@ -80,6 +88,7 @@ view StepBody(step: Step, document: Document, on.change: Change) {
     :pictures => <FacingStep document={document} on.change={on.change(value)}/>
     :blanks => <BlanksStep document={document} on.change={on.change(value)}/>
     :sheets => <TrayStep document={document}/>
+    :review => <ReviewStep document={document} on.mend={open(document.id, :blanks)}/>
   }
 }
 
@@ -97,7 +106,7 @@ view Footer(step: Step, document: Document) {
     </button>
     <Meter document={document}/>
     <button class="large primary" on.click={go_to(@next)}>
-      if @next is none { "Done" } else { "Next" }
+      if @next is none { "To the order" } else { "Next" }
       <Icon name={icons.arrow_right}/>
     </button>
   </footer>

@@ -79,7 +79,7 @@
 }
 
 .caption {
-  flex: 0 1 16rem;
+  flex: 0 1 18rem;
   margin: 0;
   font-weight: 600;
   text-align: center;
