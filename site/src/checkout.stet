@@ -4,6 +4,7 @@ import widgets/toasts
 import ./editor
 import ./order
 import ./paper/face { Face }
+import ./receipt { Receipt }
 import ./rules/document { Document, max_copies }
 import ./rules/layout { lay_out }
 import ./rules/price { bill }
@@ -19,6 +20,7 @@ pub view Checkout() {
         <Icon name={icons.plus}/>"Add a document"
       </button>
     </div>
+    <Receipt documents={order.documents}/>
   </div>
 }
 

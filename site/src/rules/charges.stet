@@ -1,0 +1,43 @@
+// The lines of an order's receipt.
+import fields
+import ./document { Document }
+import ./price { bill, total_yen }
+
+// `sides` counts the sides of all the copies.
+pub data Charge { document_id: Int, title: Text, kind: Text, sides: Int, rate: Int, yen: Int }
+pub Charge is fields.Fields
+
+pub fn charges(documents: [Document]) -> List<Charge> {
+  claim result.sum(charge => charge.yen) == total_yen(documents)
+  claim every charge in result { charge.yen == charge.sides * charge.rate }
+
+  var all = List<Charge>()
+  for document in documents { all.append(charges_for(document)) }
+
+  all
+}
+
+fn charges_for(document: Document) -> List<Charge> {
+  claim result.sum(charge => charge.yen) == bill(document).yen
+  claim every charge in result { charge.yen == charge.sides * charge.rate }
+
+  cost = bill(document)
+  both: List<Charge> = [
+    charge(document, "color", cost.color_sides, document.paper.color_yen),
+    charge(document, "B&W", cost.mono_sides, document.paper.mono_yen),
+  ]
+
+  both.filter(it => it.sides != 0)
+}
+
+fn charge(document: Document, ink: Str, sides_per_copy: Int, rate: Int) -> Charge {
+  sides = sides_per_copy * document.copies
+  Charge {
+    document_id: document.id,
+    title: document.title(),
+    kind: "{document.paper.label} {ink}",
+    sides,
+    rate,
+    yen: sides * rate,
+  }
+}
