@@ -112,6 +112,10 @@ button.icon {
   font-size: 1.1rem;
 }
 
+@media print {
+  html, body { background: white }
+}
+
 @media (prefers-reduced-motion: reduce) {
   *, ::before, ::after {
     transition: none !important;

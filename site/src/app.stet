@@ -1,6 +1,7 @@
 // The frame round every screen.
 import calls { CallError }
 import icons { Icon }
+import widgets/dialog
 import widgets/toasts
 import ./checkout { Checkout }
 import ./editor
@@ -38,6 +39,7 @@ pub view Kiosk(children: view()) {
     </header>
     children()
     <toasts.ToastList/>
+    <dialog.ConfirmDialog/>
   </div>
 }
 

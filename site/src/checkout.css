@@ -27,7 +27,19 @@ h2 {
   overflow-wrap: anywhere;
 }
 
+.sum {
+  display: grid;
+  align-content: start;
+  text-align: end;
+}
+
 .cost { font-size: 1.25rem }
+
+.details {
+  display: grid;
+  grid-column: 2 / -1;
+  gap: 0.6rem;
+}
 
 .actions {
   display: flex;
@@ -46,5 +58,10 @@ h2 {
 @media (width < 38rem) {
   .document { grid-template-columns: 4rem minmax(0, 1fr) auto }
   .cover { grid-row: auto }
-  .actions { grid-column: 1 / -1 }
+  .details, .actions { grid-column: 1 / -1 }
+}
+
+@media print {
+  button, .actions { display: none }
+  .document { break-inside: avoid }
 }

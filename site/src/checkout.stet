@@ -1,7 +1,9 @@
 // The whole order, with each of its documents.
 import icons { Icon }
+import widgets/dialog
 import widgets/toasts
 import ./editor
+import ./machine_notes { MachineNotes }
 import ./order
 import ./paper/face { Face }
 import ./receipt { Receipt }
@@ -11,8 +13,28 @@ import ./rules/price { bill }
 import ./stepper { Stepper }
 import ./words { format_of, yen }
 
+action start_over() {
+  skip if running
+
+  if await dialog.confirm(
+    "Start over?",
+    detail: "This removes every document from the order.",
+    accept: "Empty the order",
+    decline: "Keep it",
+    is_destructive: true,
+  ) {
+    order.clear()
+  }
+}
+
 pub view Checkout() {
-  <h1>"Your order"</h1>
+  <header class="row">
+    <h1>"Your order"</h1>
+    <button class="ghost end" on.click={start_over()}>"Start over"</button>
+    <button class="primary" on.click={Window.print()}>
+      <Icon name={icons.printer}/>"Print this slip"
+    </button>
+  </header>
   <div class="checkout">
     <div class="documents">
       for document in order.documents { <DocumentCard document={document}/> }
@@ -39,7 +61,11 @@ view DocumentCard(document: Document) {
       <h2>{@title}</h2>
       <p class="format">"{format_of(document)} · {@slots.size.with_noun("page", "pages")}"</p>
     </hgroup>
-    <strong class="cost">{yen(bill(document).yen)}</strong>
+    <p class="sum">
+      <strong class="cost">{yen(bill(document).yen)}</strong>
+      <small>{document.copies.with_noun("copy", "copies")}</small>
+    </p>
+    <div class="details"><MachineNotes document={document}/></div>
     <div class="actions">
       <Stepper
         label="Copies of {@title}"

@@ -44,6 +44,11 @@ pub fn remove(id: Int) {
   @store.change(saved => saved.documents.retain(document => document.id != id))
 }
 
+pub fn clear() {
+  @history.record(@documents)
+  @store.change(saved => saved.documents.clear())
+}
+
 pub fn go_back() {
   var earlier = copy @documents
   if @history.undo(edit earlier) { @store.change(saved => saved.documents = copy earlier) }

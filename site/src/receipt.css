@@ -34,6 +34,7 @@ h2 {
 
 .item small {
   display: block;
+  font-size: 0.78rem;
   color: #625d56;
 }
 
@@ -52,6 +53,7 @@ h2 {
   display: flex;
   flex-wrap: wrap;
   gap: 0.6rem 1.2rem;
+  align-items: center;
   justify-content: center;
   margin: 0;
   padding: 0;

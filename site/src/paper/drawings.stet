@@ -94,7 +94,7 @@ pub view Cover() {
   <rect width="100" height="141" fill="#ffc83d"/>
   <circle cx="50" cy="92" r="38" fill="#e5447a"/>
   <g transform="translate(50 96)"><Cat/></g>
-  <path d="M0 124h100v17H0z" fill="#0a7366"/>
+  <path d="M0 124h100v20H0z" fill="#0a7366"/>
 }
 
 // A picture that's two pages wide. Its subject lies across the middle, so that a split is plain.

@@ -8,7 +8,7 @@
 /* The book is as large as it can be while its buttons stay in view. */
 .lectern {
   display: grid;
-  grid-template-columns: minmax(0, max(24rem, (100dvh - 24.5rem) * 200 / 141));
+  grid-template-columns: minmax(0, max(24rem, (100dvh - 26.3rem) * 200 / 141));
   justify-content: center;
   padding: 1.5rem 1rem 1rem;
   border-radius: var(--radius);

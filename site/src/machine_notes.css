@@ -1,0 +1,21 @@
+.notes {
+  display: grid;
+  grid-template-columns: auto 1fr;
+  gap: 0.15rem 1rem;
+  margin: 0;
+  font-size: 0.92rem;
+}
+
+dt { color: var(--muted-foreground) }
+
+dd {
+  margin: 0;
+  font-weight: 600;
+}
+
+.notice { grid-template-columns: auto 1fr auto }
+.notice button { grid-column: auto }
+
+@media print {
+  button { display: none }
+}
