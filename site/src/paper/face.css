@@ -15,6 +15,7 @@
   inset: 0;
   width: 100%;
   height: 100%;
+  object-fit: contain;
 }
 
 .mono .art { filter: grayscale(1) }

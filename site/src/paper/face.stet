@@ -2,6 +2,7 @@
 import ../rules/document { Document }
 import ../rules/layout { Slot }
 import ../rules/pages { Page }
+import ./artwork
 import ./drawings { ComicPage, Cover, Panorama }
 
 pub fn slot_name(slot: Slot) -> Text {
@@ -18,7 +19,9 @@ pub view Face(slot: Slot, document: Document) {
 
 pub view PageFace(page: Page, document: Document) {
   <span class="face" class.mono={not page.is_color}>
-    if page.half is some(half) {
+    if artwork.image_of(document.id, page.number) is some(image) {
+      <img class="art" file={image.file} title={image.name} alt="" draggable="false"/>
+    } else if page.half is some(half) {
       is_left = (half == :first) == (document.spine == :left)
       first = if half == :first { page.number } else { page.number - 1 }
       <svg class="art" viewBox="{if is_left { 0 } else { 100 }} 0 100 141" aria-hidden="true">

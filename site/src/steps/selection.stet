@@ -5,6 +5,7 @@ import ../rules/document { Change, Document }
 import ../rules/pages { max_pages }
 import ../rules/ranges
 import ../stepper { Stepper }
+import ./image_picker { ImagePicker }
 import ./range_pad { RangePad }
 
 pub view PagesStep(document: Document, on.change: Change) {
@@ -33,6 +34,7 @@ pub view PagesStep(document: Document, on.change: Change) {
     <button on.click={@is_entering_range = true}>
       <Icon name={icons.calculator}/>"Enter a range"
     </button>
+    <ImagePicker document_id={document.id} on.count={on.change(:resize(value))}/>
   </div>
   if @is_entering_range {
     <RangePad

@@ -1,0 +1,23 @@
+// The customer's own images of their pages. They're only for looking at, and last until a reload.
+import locale
+
+pub data Image { name: Text, file: File }
+
+// Each document's images, by its id, with page 1 first.
+var images = Map<Int, List<Image>>()
+
+pub fn image_of(document_id: Int, page: Int) -> Image? {
+  pages = try @images.get(document_id)
+  pages.get(page - 1)
+}
+
+// Returns the images among these files in the order of their names, where "p2" is before "p10".
+pub fn in_page_order(files: [File]) -> List<Image> {
+  var named = files
+    .filter(file => Files.content_type(file).starts_with("image/"))
+    .map(file => Image { name: Files.name(file), file })
+  locale.sort_by(edit named, image => image.name)
+  named
+}
+
+pub fn show(document_id: Int, pages: List<Image>) { @images[document_id] = pages }

@@ -1,0 +1,34 @@
+// Lets the customer see their own pages in place of the made-up ones.
+import icons { Icon }
+import uploads
+import widgets/toasts
+import ../paper/artwork
+import ../rules/pages { PageNumber, max_pages }
+
+pub view ImagePicker(document_id: Int, on.count: PageNumber) {
+  fn use(files: [File]) {
+    images = artwork.in_page_order(files)
+    count = PageNumber.of(images.size) else {
+      toasts.show("Choose from 1 to {max_pages} images, one for each page.", kind: :warning)
+      return
+    }
+
+    artwork.show(document_id, images)
+    on.count(count)
+    toasts.show(
+      "Showing {count.with_noun("image", "images")} in the order of their names. They stay on this device, until you reload."
+    )
+  }
+
+  <uploads.DropZone class="images" on.files={use(value)}>
+    if artwork.image_of(document_id, 1) is none {
+      <uploads.FileButton accept="image/*" on.files={use(value)}>
+        <Icon name={icons.images}/>"Use my images"
+      </uploads.FileButton>
+    } else {
+      <button on.click={artwork.show(document_id, [])}>
+        <Icon name={icons.image_off}/>"Remove my images"
+      </button>
+    }
+  </uploads.DropZone>
+}
