@@ -112,6 +112,14 @@ button.icon {
   font-size: 1.1rem;
 }
 
+/* Toasts stay clear of the Next button. */
+.toasts { --toasts-inset: auto 1rem 9rem auto }
+
+@media (width < 34rem) {
+  .row > button { flex-grow: 1 }
+  .lead { font-size: 0.92rem }
+}
+
 @media print {
   html, body { background: white }
 }

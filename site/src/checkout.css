@@ -17,7 +17,7 @@
 }
 
 .cover {
-  grid-row: span 3;
+  grid-row: span 2;
   align-self: start;
   box-shadow: var(--paper-shadow);
 }
@@ -44,12 +44,18 @@ h2 {
 .actions {
   display: flex;
   flex-wrap: wrap;
-  grid-column: 2 / -1;
+  grid-column: 1 / -1;
   gap: 0.4rem;
   align-items: center;
 }
 
-.actions .muted { margin-inline-end: auto }
+.tools {
+  display: flex;
+  gap: 0.4rem;
+  margin-inline-start: auto;
+}
+
+.format { font-size: 0.9rem }
 
 @media (width < 60rem) {
   .checkout { grid-template-columns: minmax(0, 1fr) }
@@ -58,7 +64,10 @@ h2 {
 @media (width < 38rem) {
   .document { grid-template-columns: 4rem minmax(0, 1fr) auto }
   .cover { grid-row: auto }
-  .details, .actions { grid-column: 1 / -1 }
+  .details { grid-column: 1 / -1 }
+  .tools { flex-basis: 100% }
+  .tools > :first-child { flex: 1 }
+  h1 { flex-basis: 100% }
 }
 
 @media print {

@@ -76,12 +76,14 @@ view DocumentCard(document: Document) {
       <span class="muted">
         if document.copies == 1 { "copy" } else { "copies" }
       </span>
-      <button aria-label="Change {@title}" on.click={editor.open(document.id, :paper)}>
-        "Change"
-      </button>
-      <button class="ghost icon" aria-label="Remove {@title}" on.click={remove()}>
-        <Icon name={icons.trash_2}/>
-      </button>
+      <div class="tools">
+        <button aria-label="Change {@title}" on.click={editor.open(document.id, :paper)}>
+          "Change"
+        </button>
+        <button class="ghost icon" aria-label="Remove {@title}" on.click={remove()}>
+          <Icon name={icons.trash_2}/>
+        </button>
+      </div>
     </div>
   </article>
 }

@@ -7,7 +7,7 @@
 
 .openings {
   display: grid;
-  grid-template-columns: repeat(auto-fill, minmax(9rem, 1fr));
+  grid-template-columns: repeat(auto-fill, minmax(8.8rem, 1fr));
   gap: 1.3rem 1rem;
   padding: 1.2rem;
   border-radius: var(--radius);

@@ -7,7 +7,7 @@ h2 { font-size: 1.05rem }
 
 .choices {
   display: grid;
-  grid-template-columns: repeat(auto-fit, minmax(15rem, 1fr));
+  grid-template-columns: repeat(auto-fit, minmax(13rem, 1fr));
   gap: 0.7rem;
 }
 

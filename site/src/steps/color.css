@@ -1,5 +1,6 @@
 .tally {
   margin-inline-start: auto;
+  font-size: 0.95rem;
   font-weight: 600;
 }
 

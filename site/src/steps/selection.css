@@ -32,3 +32,17 @@
   box-shadow: 0 0 0 2px var(--counter);
   color: var(--primary-foreground);
 }
+
+@media (width < 34rem) {
+  .fields {
+    display: grid;
+    gap: 0.6rem;
+  }
+
+  .fields :global(.images) { display: grid }
+
+  .field {
+    grid-template-columns: 1fr auto;
+    align-items: center;
+  }
+}
