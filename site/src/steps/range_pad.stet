@@ -9,17 +9,32 @@ type Reading = pages(List<PageNumber>) | problem(Text)
 
 pub view RangePad(current: Str, page_count: PageNumber, on.accept: List<PageNumber>, on.close) {
   var text: Text = current
+  var is_untouched = true
   live reading = read_range(@text, page_count)
 
+  fn show(take next: Text) { (@text, @is_untouched) = (next, false) }
+
+  // As on a calculator, the first digit replaces what's shown.
+  fn enter_digit(digit: Int) {
+    show(if @is_untouched { "{digit}" } else { "{@text}{digit}" })
+  }
+
   fn erase() {
-    @text = unicode.first_graphemes(@text, max(0, unicode.grapheme_count(@text) - 1))
+    show(unicode.first_graphemes(@text, max(0, unicode.grapheme_count(@text) - 1)))
   }
 
   <dialog.Dialog class="range-pad" aria-label="Page range" on.close={on.close()}>
     <form on.submit={if @reading is :pages(numbers) { on.accept(numbers) }}>
       // The keypad takes the place of a phone's own keyboard.
       <label>
-        "Pages to print" <input inputmode="none" autocomplete="off" autofocus value={edit @text}/>
+        "Pages to print"
+        <input
+          inputmode="none"
+          autocomplete="off"
+          autofocus
+          value={edit @text}
+          on.input={@is_untouched = false}
+        />
       </label>
       <p class="reading" class.danger={@reading is :problem(_)} role="status">
         match @reading {
@@ -28,14 +43,14 @@ pub view RangePad(current: Str, page_count: PageNumber, on.accept: List<PageNumb
         }
       </p>
       <div class="keys">
-        for digit in ["1", "2", "3", "4", "5", "6", "7", "8", "9"] {
-          <button type="button" on.click={@text += digit}>{digit}</button>
+        for digit in 1..=9 {
+          <button type="button" on.click={enter_digit(digit)}>{digit}</button>
         }
-        <button type="button" aria-label="Comma" on.click={@text += ", "}>","</button>
-        <button type="button" on.click={@text += "0"}>"0"</button>
-        <button type="button" aria-label="Dash" on.click={@text += "-"}>"–"</button>
-        <button type="button" class="word" on.click={@text = "1-{page_count}"}>"All"</button>
-        <button type="button" class="word" on.click={@text = ""}>"Clear"</button>
+        <button type="button" aria-label="Comma" on.click={show("{@text}, ")}>","</button>
+        <button type="button" on.click={enter_digit(0)}>"0"</button>
+        <button type="button" aria-label="Dash" on.click={show("{@text}-")}>"–"</button>
+        <button type="button" class="word" on.click={show("1-{page_count}")}>"All"</button>
+        <button type="button" class="word" on.click={show("")}>"Clear"</button>
         <button type="button" aria-label="Erase" on.click={erase()}>
           <Icon name={icons.delete}/>
         </button>

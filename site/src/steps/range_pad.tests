@@ -40,3 +40,13 @@ test "a range that's abandoned changes nothing, and isn't there next time" {
   tab.click("Enter a range")
   expect tab.value("Pages to print") == "1-12"
 }
+
+test "the first digit replaces the range that's shown, and a comma adds to it" {
+  tab = open_new(12)
+  tab.click("Enter a range")
+  for key in ["2", "Dash", "4", "Use these pages", "Enter a range", "Comma", "9"] {
+    tab.click(role(:button, key))
+  }
+
+  expect tab.texts(css(".reading")) == ["4 pages: 2-4, 9"]
+}
