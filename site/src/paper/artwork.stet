@@ -1,6 +1,8 @@
 // The customer's own images of their pages. They're only for looking at, and last until a reload.
 import locale
 
+pub const content_types: List<Text> = ["image/png", "image/jpeg", "image/webp", "image/gif"]
+
 pub data Image { name: Text, file: File }
 
 // Each document's images, by its id, with page 1 first.
@@ -14,7 +16,7 @@ pub fn image_of(document_id: Int, page: Int) -> Image? {
 // Returns the images among these files in the order of their names, where "p2" is before "p10".
 pub fn in_page_order(files: [File]) -> List<Image> {
   var named = files
-    .filter(file => Files.content_type(file).starts_with("image/"))
+    .filter(file => content_types.has(Files.content_type(file)))
     .map(file => Image { name: Files.name(file), file })
   locale.sort_by(edit named, image => image.name)
   named

@@ -20,7 +20,7 @@ pub view Face(slot: Slot, document: Document) {
 pub view PageFace(page: Page, document: Document) {
   <span class="face" class.mono={not page.is_color}>
     if artwork.image_of(document.id, page.number) is some(image) {
-      <img class="art" file={image.file} title={image.name} alt="" draggable="false"/>
+      <OwnImage image={image} key={image.name}/>
     } else if page.half is some(half) {
       is_left = (half == :first) == (document.spine == :left)
       first = if half == :first { page.number } else { page.number - 1 }
@@ -37,4 +37,22 @@ pub view PageFace(page: Page, document: Document) {
     }
     <span class="folio">{page.number}</span>
   </span>
+}
+
+// Without its name, a page whose image won't open would look like a blank.
+view OwnImage(image: artwork.Image) {
+  var has_failed = false
+
+  if @has_failed {
+    <span class="title">"Can't show {image.name}"</span>
+  } else {
+    <img
+      class="art"
+      file={image.file}
+      title={image.name}
+      alt=""
+      draggable="false"
+      on.error={@has_failed = true}
+    />
+  }
 }

@@ -9,7 +9,10 @@ pub view ImagePicker(document_id: Int, on.count: PageNumber) {
   fn use(files: [File]) {
     images = artwork.in_page_order(files)
     count = PageNumber.of(images.size) else {
-      toasts.show("Choose from 1 to {max_pages} images, one for each page.", kind: :warning)
+      toasts.show(
+        "Choose from 1 to {max_pages} images, one for each page, as PNG, JPEG, WebP or GIF.",
+        kind: :warning,
+      )
       return
     }
 
@@ -22,7 +25,7 @@ pub view ImagePicker(document_id: Int, on.count: PageNumber) {
 
   <uploads.DropZone class="images" on.files={use(value)}>
     if artwork.image_of(document_id, 1) is none {
-      <uploads.FileButton accept="image/*" on.files={use(value)}>
+      <uploads.FileButton accept={artwork.content_types.join(",")} on.files={use(value)}>
         <Icon name={icons.images}/>"Use my images"
       </uploads.FileButton>
     } else {

@@ -1,21 +1,25 @@
-import test_tabs { BrowserTab, css }
+import codec
+import test_tabs { BrowserTab, becomes_true, css }
 import ../visits { go_to, open_new }
 
 with test_tabs
 
+const red_pixel =
+  "iVBORw0KGgoAAAANSUhEUgAAAAEAAAABCAIAAACQd1PeAAAADElEQVR4nGP4z8AAAAMBAQDJ/pLvAAAAAElFTkSuQmCC"
+
 fn add_image(tab: BrowserTab, name: Str) {
-  tab.add_file(name, "image/svg+xml", `<svg xmlns="http://www.w3.org/2000/svg"/>`.bytes)
+  tab.add_file(name, "image/png", codec.from_base64(red_pixel) else panic("it's base64"))
 }
 
 test "images become the pages in the order of their names, and can be removed" {
   tab = open_new(8)
-  for name in ["p10.svg", "p2.svg", "p1.svg"] { add_image(tab, name) }
+  for name in ["p10.png", "p2.png", "p1.png"] { add_image(tab, name) }
   tab.add_file("notes.txt", "text/plain", "hello".bytes)
-  tab.drop_files(css(".images"), ["p10.svg", "notes.txt", "p2.svg", "p1.svg"])
+  tab.drop_files(css(".images"), ["p10.png", "notes.txt", "p2.png", "p1.png"])
   expect tab.value("Pages in the file") == "3"
   go_to(tab, "Color")
   shown = [1, 2, 3].map(n => tab.attribute(css(".tile:nth-child({n}) img"), "title") else "")
-  expect shown == ["p1.svg", "p2.svg", "p10.svg"]
+  expect shown == ["p1.png", "p2.png", "p10.png"]
   go_to(tab, "Pages")
   tab.click("Remove my images")
   expect tab.count(css(".tile img")) == 0 and tab.count(css(".tile")) == 3
@@ -25,6 +29,18 @@ test "a file that isn't an image changes nothing" {
   tab = open_new(8)
   tab.add_file("zine.pdf", "application/pdf", "%PDF".bytes)
   tab.drop_files(css(".images"), ["zine.pdf"])
-  expect tab.screen().contains("Choose from 1 to 120 images, one for each page.")
+  expect tab.screen().contains("Choose from 1 to 120 images, one for each page")
   expect tab.value("Pages in the file") == "8"
+}
+
+test "an image is gray until its page is in color, and one that's damaged is named" {
+  tab = open_new(8)
+  add_image(tab, "1.png")
+  tab.add_file("2.png", "image/png", "damaged".bytes)
+  tab.drop_files(css(".images"), ["1.png", "2.png"])
+  go_to(tab, "Color")
+  expect becomes_true(5s, () => tab.is_visible("Can't show 2.png"))
+  expect tab.count(css(".tile .mono img")) == 1
+  tab.click("Page 1 in color")
+  expect tab.count(css(".tile .mono img")) == 0 and tab.count(css(".tile img")) == 1
 }
