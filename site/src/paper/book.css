@@ -20,12 +20,12 @@
   position: relative;
   aspect-ratio: 200 / 141;
   transform-style: preserve-3d;
-  transition: translate 0.7s;
   pointer-events: none;
 }
 
-.at-front { translate: calc(var(--side) * -25%) }
-.at-back { translate: calc(var(--side) * 25%) }
+/* A shut book slides to the middle. */
+.at-front .leaf { translate: calc(var(--side) * -50%) }
+.at-back .leaf { translate: calc(var(--side) * 50%) }
 
 .leaf {
   position: absolute;
@@ -33,7 +33,7 @@
   transform: rotateY(calc(var(--turn) * var(--side) * -180deg)) translateZ(calc((var(--depth) - 0.5) * 1px));
   transform-origin: left;
   transform-style: preserve-3d;
-  transition: transform 0.7s cubic-bezier(0.3, 0.1, 0.2, 1);
+  transition: transform 0.7s cubic-bezier(0.3, 0.1, 0.2, 1), translate 0.7s;
 }
 
 .spine-right .leaf {
@@ -41,7 +41,7 @@
   transform-origin: right;
 }
 
-.held .leaf { transition-duration: 0.08s }
+.held .leaf { transition-duration: 0.08s, 0.7s }
 
 .front, .back {
   position: absolute;

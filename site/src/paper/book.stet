@@ -26,6 +26,13 @@ pub view Book(document: Document, edit turned: Int) {
     turn(if is_right_side == @is_left_bound { 1 } else { -1 })
   }
 
+  fn take_hold(event: PointerEvent) {
+    is_second_finger = @grip is some(grip) and grip.pointer != event.id
+    if event.button == 0 and not is_second_finger {
+      @grip = Grip { pointer: event.id, start_x: event.x }
+    }
+  }
+
   fn follow(event: PointerEvent) {
     if @grip is some(grip) and grip.pointer == event.id {
       moved = (event.x - grip.start_x) / event.width
@@ -61,7 +68,7 @@ pub view Book(document: Document, edit turned: Int) {
       role="img"
       aria-label="{document.title()}, as it will be printed"
       tabindex="0"
-      on.pointerdown={if event.button == 0 { @grip = Grip { pointer: event.id, start_x: event.x } }}
+      on.pointerdown={take_hold(event)}
       on.pointermove={follow(event)}
       on.pointerup={release(event)}
       on.pointercancel={@grip = none}

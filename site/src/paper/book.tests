@@ -1,4 +1,4 @@
-import test_tabs { BrowserTab, css, open_tab }
+import test_tabs { BrowserTab, css, open_blank_tab, open_tab }
 
 with test_tabs
 
@@ -50,5 +50,23 @@ test "a swipe or a tap turns a leaf, and a swipe that's given up doesn't" {
   swipe(tab, 50.0, 50.0)
   expect caption_on(tab) == "Open at page 5 and page 6"
   swipe(tab, 300.0, 50.0)
+  expect caption_on(tab) == "Open at page 4 and blank"
+}
+
+test "a touch that's taken over by scrolling turns nothing, and a second finger is ignored" {
+  tab = open_blank_tab()
+  tab.add_touch_screen()
+  tab.visit("/")
+  tab.finger_down(css(".stage"), 50.0, 100.0)
+  tab.finger_move(css(".stage"), 300.0, 100.0)
+  tab.cancel_touch()
+  expect caption_on(tab) == "Open at page 2 and page 3"
+  expect tab.count(css(".held")) == 0
+
+  tab.finger_down(css(".stage"), 50.0, 100.0)
+  tab.finger_move(css(".stage"), 300.0, 100.0)
+  tab.finger_down(css(".stage"), 400.0, 100.0, finger: 2)
+  tab.finger_up(finger: 2)
+  tab.finger_up()
   expect caption_on(tab) == "Open at page 4 and blank"
 }

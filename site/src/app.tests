@@ -1,0 +1,52 @@
+import test_tabs { css, open_tab }
+import ./editor { Step }
+import ./visits { enter, go_to, meter, open_new, open_sample }
+
+with test_tabs
+
+test "an unknown address leads back to the order" {
+  tab = open_tab("/nowhere")
+  tab.click("Go to your order")
+  expect tab.is_visible("Start a document")
+}
+
+test "every screen fits a small phone, even with a long title and a high price" {
+  tab = open_sample()
+  tab.resize(360, 640)
+  go_to(tab, "Pages")
+  enter(tab, "Title", "W".repeat(60))
+  enter(tab, "Pages in the file", "40")
+  tab.click(css(".basket"))
+  enter(tab, "Copies of {"W".repeat(60)}", "99")
+  expect not tab.overflows_horizontally(css("html"))
+  for step in Step.all {
+    tab.visit("/documents/1?step={step.name}")
+    expect tab.texts(css("h1")) == [step.heading]
+    expect not tab.overflows_horizontally(css("html"))
+  }
+}
+
+test "a new step starts at its top" {
+  tab = open_new(60)
+  tab.click("Print page 60")
+  expect tab.bounding_box(css("h1")).y < 0.0
+  tab.click("Next")
+  expect tab.bounding_box(css("h1")).y > 0.0
+}
+
+test "the longest file is laid out in full" {
+  tab = open_new(120)
+  expect tab.is_disabled("Pages in the file: more")
+  go_to(tab, "Pictures")
+  tab.click("Link pages 117 and 118")
+  go_to(tab, "Blanks")
+  tab.click(css(".offer strong", text: "Put a blank before page 117"))
+  expect meter(tab) == ["31", "4", "0", "¥620"]
+}
+
+test "tapping at random never breaks a step" {
+  set_time_limit(120s)
+  tab = open_sample()
+  go_to(tab, Step.all[each(0..7)].label)
+  tab.run_random_steps(25)
+}
