@@ -2,6 +2,7 @@
   display: flex;
   flex-direction: column;
   min-height: 100dvh;
+  outline: none;
 }
 
 /* The stripes are a shop's awning. */

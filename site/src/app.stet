@@ -4,13 +4,14 @@ import icons { Icon }
 import widgets/dialog
 import widgets/toasts
 import ./checkout { Checkout }
-import ./editor
+import ./editor { Editor, Step }
 import ./order
 import ./welcome { Welcome }
 import ./words { yen }
 
-pub view Kiosk(children: view()) {
-  <div class="kiosk">
+view Kiosk(children: view()) {
+  // The focus comes here when the control that had it goes.
+  <div class="kiosk" tabindex="-1">
     <header id="top" class="top">
       <a class="logo" href="/">
         <img src="/icon.svg" alt="" width="40" height="40"/><span>"Konbini Print"</span>
@@ -43,11 +44,22 @@ pub view Kiosk(children: view()) {
   </div>
 }
 
-view Home() at "/" in Kiosk {
-  <title>"Konbini Print"</title>
-  <main class="screen">
-    if order.documents.is_empty() { <Welcome/> } else { <Checkout/> }
-  </main>
+// Every screen is at one path, so that a host that only serves files can reload any of them.
+view Home(document: Int? = none, step: Step = :paper) at "/" in Kiosk {
+  task show_top {
+    restart on document, step
+
+    Window.scroll_into_view("top")
+  }
+
+  if document is some(id) {
+    <Editor id={id} step={step} key={id}/>
+  } else {
+    <title>"Konbini Print"</title>
+    <main class="screen">
+      if order.documents.is_empty() { <Welcome/> } else { <Checkout/> }
+    </main>
+  }
 }
 
 view Lost(_error: CallError) at else in Kiosk {

@@ -20,7 +20,7 @@ test "every screen fits a small phone, even with a long title and a high price" 
   enter(tab, "Copies of {"W".repeat(60)}", "99")
   expect not tab.overflows_horizontally(css("html"))
   for step in Step.all {
-    tab.visit("/documents/1?step={step.name}")
+    tab.visit("/?document=1&step={step.name}")
     expect tab.texts(css("h1")) == [step.heading]
     expect not tab.overflows_horizontally(css("html"))
   }

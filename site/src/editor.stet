@@ -2,7 +2,6 @@
 import icons { Icon }
 import router
 import widgets/tabs
-import ./app { Kiosk }
 import ./order
 import ./rules/document { Change, Document }
 import ./rules/layout { lay_out }
@@ -28,20 +27,13 @@ pub table Step | label: Str | heading: Str {
   review       | "Review"   | "Read it through before you pay."
 }
 
-pub fn open(id: Int, step: Step) { router.push("/documents/{id}?step={step.name}") }
+pub fn open(id: Int, step: Step) { router.push("/?document={id}&step={step.name}") }
 
 pub fn start(document: Document) { open(order.add(document), :paper) }
 
 pub fn start_new() { start(Document { id: 0, pages: Pages(8) }) }
 
-// The step is in the query string, so Back returns to the one before, and the tabs keep the focus.
-view Editor(id: Int, step: Step = :paper) at "/documents/{id}" in Kiosk {
-  task show_top {
-    restart on step
-
-    Window.scroll_into_view("top")
-  }
-
+pub view Editor(id: Int, step: Step) {
   <title>"{step.label} · Konbini Print"</title>
   if order.documents.first_where(document => document.id == id) is some(document) {
     <tabs.Tabs

@@ -29,7 +29,7 @@ test "Undo brings back the marks on pages that a shorter file had dropped" {
 }
 
 test "an address of a document that has gone leads back to the order" {
-  tab = open_tab("/documents/7")
+  tab = open_tab("/?document=7")
   expect tab.is_visible("This document isn't in your order.")
   tab.click("Go to your order")
   expect tab.is_visible("Start a document")
