@@ -3,12 +3,16 @@ import icons { Icon }
 import ../rules/document { Change, Document }
 import ../rules/offers { Offer, shortlist }
 import ../rules/pictures { Split }
+import ../rules/price { bill }
 import ../words { explain_split, picture_name, yen }
+
+// Any more would push the offers out of sight.
+const warnings_shown = 3
 
 pub view Advice(document: Document, found: [Split], helpful: [Offer], on.change: Change) {
   <aside class="advice">
     <div class="warnings" role="status">
-      for split in found {
+      for split in found.first_items(warnings_shown) {
         <div class="notice bad">
           <Icon name={icons.triangle_alert}/>
           <p>{explain_split(split)}</p>
@@ -19,6 +23,9 @@ pub view Advice(document: Document, found: [Split], helpful: [Offer], on.change:
           }
         </div>
       }
+      if found.size > warnings_shown {
+        <p class="muted">"And {found.size - warnings_shown} more, marked on the pages."</p>
+      }
       if found.is_empty() {
         <div class="notice good">
           <Icon name={icons.circle_check}/><p>"No pictures are split."</p>
@@ -28,7 +35,8 @@ pub view Advice(document: Document, found: [Split], helpful: [Offer], on.change:
     for i, offer in shortlist(helpful) key i {
       <button class="offer" on.click={on.change(offer.change)}>
         <span>
-          <strong>{describe(offer.change, document)}</strong>" "<small>{benefit(offer)}</small>
+          <strong>{describe(offer.change, document)}</strong>" "
+          <small>{benefit(offer, document)}</small>
         </span>
         " "
         <span class="difference" class.dearer={offer.extra_yen > 0}>
@@ -62,9 +70,10 @@ fn describe(change: Change, document: Document) -> Text {
   }
 }
 
-fn benefit(offer: Offer) -> Text {
+fn benefit(offer: Offer, document: Document) -> Text {
   match offer.joins[..] {
-    [] => "Prints fewer sides, or fewer in color"
+    [] if bill(document.after(offer.change)).sheets < bill(document).sheets => "Needs less paper"
+    [] => "Needs fewer color sides"
     [first] => "Joins {picture_name(first)}"
     else => "Joins {offer.joins.size} pictures"
   }

@@ -78,3 +78,24 @@ test "one-sided sheets have no blanks to place" {
   expect tab.count(css(".desk button")) == 0
   expect tab.texts(css(".notice"))[0] == "Pages 2–3 can't face each other on one-sided sheets."
 }
+
+test "a saving says where it comes from" {
+  tab = open_new(7)
+  go_to(tab, "Color")
+  for number in [2, 6] { tab.click("Page {number} in color") }
+  go_to(tab, "Blanks")
+  expect tab.texts(css(".offer")) == ["Put a blank before page 3 Needs fewer color sides Save ¥40"]
+  for number in [3, 7] { tab.click("Add a blank before page {number}") }
+  expect tab.texts(css(".offer")) == ["Take out a blank before page 7 Needs less paper Save ¥60"]
+}
+
+test "many splits are summed up, and one offer joins them all" {
+  tab = open_new(12)
+  go_to(tab, "Pictures")
+  for first in [3, 5, 7, 9, 11] { tab.click("Link pages {first} and {first + 1}") }
+  go_to(tab, "Blanks")
+  expect tab.count(css(".notice")) == 3 and tab.is_visible("And 2 more, marked on the pages.")
+  expect tab.texts(css(".offer small"))[0] == "Joins 5 pictures"
+  take_offer(tab, "Put a blank before page 2")
+  expect meter(tab) == ["4", "4", "0", "¥80"]
+}
