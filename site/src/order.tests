@@ -1,5 +1,5 @@
 import test_tabs { css, open_tab }
-import ./visits { order_sample }
+import ./visits { choose, enter, go_to, open_sample, order_sample }
 
 with test_tabs
 
@@ -51,4 +51,24 @@ test "a damaged order is set aside" {
   tab.store(:local, "order", `{"documents":[{"id":1,"pages":{"all":[{"number":7}]}}]}`)
   tab.reload()
   expect tab.is_visible("Try the sample")
+}
+
+test "removing a document leaves those before and after it" {
+  tab = order_sample()
+  for title in ["Second", "Third"] {
+    tab.click("Add a document")
+    go_to(tab, "Pages")
+    enter(tab, "Title", title)
+    tab.click(css(".basket"))
+  }
+
+  tab.click("Remove Second")
+  expect tab.texts(css(".document h2")) == ["Night Train Cats", "Third"]
+}
+
+test "a tap that changes nothing isn't a step to undo" {
+  tab = open_sample()
+  for _ in 0..2 { choose(tab, "A3 paper") }
+  tab.click("Undo")
+  expect tab.texts(css(".basket")) == ["Order ¥1,300"]
 }

@@ -33,5 +33,13 @@ pub fn go_to(tab: BrowserTab, step: Str) { tab.click(css(".step-name", text: ste
 
 pub fn choose(tab: BrowserTab, title: Str) { tab.click(css(".choice strong", text: title)) }
 
+// Drags across the book.
+pub fn swipe(tab: BrowserTab, from: F64, to: F64) {
+  tab.point_at(css(".stage"), from, 100.0)
+  tab.pointer_down()
+  tab.point_at(css(".stage"), to, 100.0)
+  tab.pointer_up()
+}
+
 // The sheets, the blanks, the split pictures and the price.
 pub fn meter(tab: BrowserTab) -> List<Text> { tab.texts(css(".meter dd")) }

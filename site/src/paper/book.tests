@@ -1,16 +1,9 @@
 import test_tabs { BrowserTab, css, open_blank_tab, open_tab }
+import ../visits { swipe }
 
 with test_tabs
 
 fn caption_on(tab: BrowserTab) -> Text { tab.texts(css(".caption")).join("") }
-
-// The display copy has its spine on the right, so a forward swipe goes from left to right.
-fn swipe(tab: BrowserTab, from: F64, to: F64) {
-  tab.point_at(css(".stage"), from, 100.0)
-  tab.pointer_down()
-  tab.point_at(css(".stage"), to, 100.0)
-  tab.pointer_up()
-}
 
 test "the buttons turn the book from cover to cover" {
   tab = open_tab("/")
@@ -41,6 +34,7 @@ test "the left arrow goes forward in a book with its spine on the right" {
   expect tab.texts(css(".showing .folio")) == ["1"]
 }
 
+// The display copy has its spine on the right, so a forward swipe goes from left to right.
 test "a swipe or a tap turns a leaf, and a swipe that's given up doesn't" {
   tab = open_tab("/")
   swipe(tab, 50.0, 300.0)

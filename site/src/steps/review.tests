@@ -1,5 +1,5 @@
 import test_tabs { css }
-import ../visits { choose, enter, go_to, open_new, open_sample }
+import ../visits { choose, enter, go_to, open_new, open_sample, swipe }
 
 with test_tabs
 
@@ -54,4 +54,13 @@ test "the arrow keys move along the steps, and Back returns to the last one" {
   expect tab.texts(css("h1")) == ["Read it through before you pay."]
   tab.back()
   expect tab.texts(css("h1")) == ["This is what comes out of the machine."]
+}
+
+test "a swipe to the left goes forward in a book with its spine on the left" {
+  tab = open_new(4)
+  go_to(tab, "Paper")
+  choose(tab, "Spine on the left")
+  go_to(tab, "Review")
+  swipe(tab, 300.0, 50.0)
+  expect tab.texts(css(".caption")) == ["Open at page 2 and page 3"]
 }

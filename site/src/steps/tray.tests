@@ -34,3 +34,10 @@ test "a flat sheet has a front and a back" {
   expect tab.texts(css(".side .folio")) == ["1", "filler"]
   expect tab.texts(css("figcaption")) == ["Front B&W ¥10", "Back B&W ¥10"]
 }
+
+test "a side is priced by its paper" {
+  tab = open_sample()
+  choose(tab, "A3 paper")
+  go_to(tab, "Sheets")
+  expect tab.texts(css(".rate"))[2..4] == ["Color ¥80", "B&W ¥10"]
+}
