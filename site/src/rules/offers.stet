@@ -31,8 +31,8 @@ pub fn offers(document: Document) -> List<Offer> {
 spec fn is_honest(offer: Offer, document: Document) -> Bool {
   changed = document.after(offer.change)
   offer.extra_yen == bill(changed).yen - bill(document).yen
-    and offer.joins.all(first => not split_pages(changed).has(first))
-    and split_pages(changed).all(first => split_pages(document).has(first))
+    and splits(changed).all(split => not offer.joins.has(split.first))
+    and splits(changed).all(split => splits(document).any(earlier => earlier.first == split.first))
 }
 
 fn split_pages(document: Document) -> List<PageNumber> {
