@@ -1,4 +1,5 @@
 // One document of an order, and every change that the customer can make to it.
+import ./outcomes { is_outcome }
 import ./pages { BlankCount, PageNumber, Pages }
 import ./paper { Folding, Paper, Spine }
 
@@ -36,6 +37,8 @@ pub type Change =
   | set_copies(Copies)
 
 pub fn Document.apply(edit self, change: Change) {
+  claim is_outcome(change, old self, self)
+
   match change {
     :rename(name) => @name = name
     :resize(count) => @pages.resize(count)
@@ -56,18 +59,15 @@ pub fn Document.apply(edit self, change: Change) {
 }
 
 fn Document.join_pictures(edit self) {
-  @pages.align_pictures()
-
   // A back cover faces nothing, so it can't be half of a picture.
-  if @pages.selected() is [.., first, last]
-      and first.half == :first
-      and last.number == first.number + 1 {
-    @has_back_cover = false
-  }
+  if @pages.is_last_in_picture() { @has_back_cover = false }
+  @pages.align_pictures()
 }
 
 // The document as it would be after a change.
 pub fn Document.after(self, change: Change) -> Document {
+  claim is_outcome(change, self, result)
+
   var changed = copy self
   changed.apply(change)
   changed

@@ -1,5 +1,6 @@
 // The pages of a document's file, and what the customer has said about each one.
 import json { Json }
+import ./outcomes { begins_whole_picture, ends_in_picture, is_realigned, may_become }
 
 pub const max_pages = 120
 
@@ -30,6 +31,9 @@ pub type Pages { pub readonly all: List<Page> }
 pub Pages is Json
 
 pub fn Pages.new(count: PageNumber) -> Pages {
+  claim result.all.size == count
+  claim every page in result.all { page == Page { number: page.number } }
+
   Pages { all: List.filled_by(count, i => Page { number: i + 1 }) }
 }
 
@@ -44,6 +48,13 @@ pub fn Pages.selected(self) -> List<Page> {
   }
 
   @all.filter(page => page.is_selected)
+}
+
+// Whether the last two pages to print are one picture.
+pub fn Pages.is_last_in_picture(self) -> Bool {
+  claim result == ends_in_picture(@all)
+
+  @selected() is [.., first, last] and first.half == :first and last.number == first.number + 1
 }
 
 // The pages that remain keep their marks, except for a picture that loses its second half.
@@ -107,8 +118,22 @@ pub fn Pages.unpair(edit self, number: PageNumber) {
 // Moves each picture onto facing pages, with one blank more or fewer just before it, and none
 // between its halves.
 pub fn Pages.align_pictures(edit self) {
+  claim is_realigned(old @all, @all)
+
+  spec were = @all
   var position = 0
   for i in 0..@all.size {
+    invariant @all.size == were.size
+    invariant every done in 0..i { may_become(were, done, @all[done]) }
+    invariant every ahead in i..were.size {
+      @all[ahead]
+        == if ahead == i and begins_whole_picture(were, i - 1) {
+          Page { ..were[i], blanks_before: 0 }
+        } else {
+          were[ahead]
+        }
+    }
+
     if not @all[i].is_selected { continue }
     if @all[i].half == :first and @all[i + 1].is_selected {
       blanks = @all[i].blanks_before

@@ -36,3 +36,16 @@ test "resizing keeps the marks, but not half of a picture" {
   expect picture_starts(pages) == [1]
   expect pages.all.map(page => page.is_color) == [false, true, false, false, false]
 }
+
+test "aligning pictures moves their blanks, and leaves every other mark" {
+  var pages = Pages(9)
+  for first in [3, 7] { pages.pair(first) }
+  pages.set_color(3, true)
+  pages.set_selected(9, false)
+  for number in [4, 5, 7] { pages.set_blanks_before(number, 2) }
+
+  var expected = copy pages
+  for (number, count) in [(3, 1), (4, 0)] { expected.set_blanks_before(number, count) }
+  pages.align_pictures()
+  expect pages == expected
+}
