@@ -1,15 +1,17 @@
 // Looks for places where one blank more or fewer would join a picture or lower the price.
 import ./document { Change, Document }
-import ./pages { PageNumber, max_blanks }
+import ./pages { Page, PageNumber, max_blanks }
 import ./pictures { splits }
 import ./price { bill }
 
 // `joins` has the first page of each picture that the change would join.
 pub data Offer { change: Change, joins: List<PageNumber>, extra_yen: Int }
 
-// Every offer is tried out on the document, so whatever proposes a change needs no proof.
+// Every offer is tried out on the document, so a proposal needn't be any good.
 pub fn offers(document: Document) -> List<Offer> {
   claim every offer in result { is_honest(offer, document) }
+  claim every offer in result { keeps_contents(document, document.after(offer.change)) }
+  claim every offer in result { offer.joins.size > 0 or offer.extra_yen < 0 }
 
   (split_now, yen_now) = (split_pages(document), bill(document).yen)
   var found = List<Offer>()
@@ -27,19 +29,44 @@ pub fn offers(document: Document) -> List<Offer> {
   found
 }
 
-// An offer names its true price, joins what it says it does, and splits nothing else.
+// An offer names its true price, joins just the pictures that it says it does, and splits no
+// others.
 spec fn is_honest(offer: Offer, document: Document) -> Bool {
   changed = document.after(offer.change)
-  offer.extra_yen == bill(changed).yen - bill(document).yen
-    and splits(changed).all(split => not offer.joins.has(split.first))
-    and splits(changed).all(split => splits(document).any(earlier => earlier.first == split.first))
+  offer.extra_yen == bill(changed).yen - bill(document).yen and every first: PageNumber {
+    offer.joins.has(first) == (is_split(document, first) and not is_split(changed, first))
+      and if is_split(changed, first) { is_split(document, first) }
+  }
+}
+
+spec fn is_split(document: Document, first: Int) -> Bool {
+  opaque
+
+  splits(document).any(split => split.first == first)
+}
+
+// Leaving out a page or its color would save money, and unlinking a picture would end its warning,
+// but the customer asked for those. So only the blanks and the back cover may differ.
+spec fn keeps_contents(before: Document, after: Document) -> Bool {
+  (were, are) = (before.pages.all, after.pages.all)
+  after == Document { ..before, pages: after.pages, has_back_cover: after.has_back_cover }
+    and are.size == were.size
+    and every i, page in are {
+      page == Page { ..were[i], blanks_before: page.blanks_before }
+    }
 }
 
 fn split_pages(document: Document) -> List<PageNumber> {
+  claim every first: PageNumber { result.has(first) == is_split(document, first) }
+
   splits(document).map(split => split.first)
 }
 
 fn proposals(document: Document) -> List<Change> {
+  claim every change in result {
+    change is :set_blanks_before(_, _) | :set_back_cover(_) | :join_pictures
+  }
+
   var changes = List<Change>()
   for at, page in document.pages.selected() {
     if page.blanks_before > 0 {
@@ -63,6 +90,14 @@ fn proposals(document: Document) -> List<Change> {
 // to join, it's the one that saves the most.
 pub fn shortlist(all: [Offer]) -> List<Offer> {
   claim every offer in result { all.has(offer) }
+  claim result.is_empty() == all.is_empty()
+  claim every shown in result {
+    every other in all { other.joins.size <= shown.joins.size }
+  }
+
+  claim every other in all {
+    if other.joins.size == result[0].joins.size { result[0].extra_yen <= other.extra_yen }
+  }
 
   most = all.map(offer => offer.joins.size).max() else return []
   best = all.filter(offer => offer.joins.size == most)

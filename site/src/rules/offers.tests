@@ -58,3 +58,13 @@ test "an offer joins every picture that blanks can join" (
   if shortlist(offers(document)).first() is some(offer) { document.apply(offer.change) }
   expect splits(document).all(split => split.cause is :left_out(_))
 }
+
+test "no offer saves money by giving up a color, a page or a picture" {
+  document = booklet(5, [:set_color(1, true), :pair(3), :set_blanks_before(2, 2)])
+  expect not offers(document).is_empty()
+  for offer in offers(document) {
+    pages = document.after(offer.change).pages.selected()
+    expect pages.map(page => page.is_color) == [true, false, false, false, false]
+    expect pages.map(page => page.half is not none) == [false, false, true, true, false]
+  }
+}
