@@ -1,7 +1,7 @@
 // What a document costs.
 import ./document { Document }
 import ./folded { as_read }
-import ./layout { Slot, pages_in }
+import ./layout { Slot, pages_in, placed_count }
 import ./paper { Paper, Spine }
 import ./sheets { Sheet, Side, impose }
 
@@ -28,6 +28,9 @@ pub fn bill(document: Document) -> Bill {
     == document.copies * (
       result.color_sides * document.paper.color_yen + result.mono_sides * document.paper.mono_yen
     )
+
+  // Nobody pays for more sheets than their pages and their own blanks need.
+  claim result.sheets == placed_count(document).ceil_div(document.folding.pages_per_sheet)
 
   // Nobody pays for more color sides than they have color pages.
   claim result.color_sides <= document.pages.selected().count(page => page.is_color)
