@@ -2,7 +2,7 @@
 // against this, so it shares no code with them.
 import ./layout { Slot }
 import ./paper { Spine }
-import ./sheets { Sheet }
+import ./sheets { Halves, Sheet, Side }
 
 // The pages that a reader meets from the front cover to the back. Each folded sheet is wrapped
 // round those that come after it, and each flat one lies on top of them.
@@ -19,5 +19,16 @@ pub spec fn as_read(sheets: [Sheet], spine: Spine) -> [Slot] {
       [outside.left, inside.right] + rest + [inside.left, outside.right]
     (:two_sided(front, back), _) => [front, back] + rest
     (:one_sided(front), _) => [front] + rest
+  }
+}
+
+// The sheet that comes of printing these sides, each from left to right. The first is its outside,
+// or its front.
+pub spec fn as_printed(sides: [Side]) -> Sheet? {
+  match sides.map(side => side.slots) {
+    [[a, b], [c, d]] => Sheet.folded(Halves { left: a, right: b }, Halves { left: c, right: d })
+    [[front], [back]] => Sheet.two_sided(front, back)
+    [[front]] => Sheet.one_sided(front)
+    else => none
   }
 }

@@ -1,6 +1,7 @@
 // Finds the two-page pictures whose halves won't face each other in the finished book.
 import ./document { Document }
 import ./layout { Slot, lay_out }
+import ./leaves { each_turn_shows_the_next_pages, in_view, leaves }
 import ./pages { Page, PageNumber }
 
 pub type Cause = page_turn | blank_between | left_out(PageNumber) | one_sided
@@ -22,6 +23,35 @@ pub spec fn is_seen_whole(document: Document, first: Int) -> Bool {
 }
 
 spec fn holds(slot: Slot, number: Int) -> Bool { slot is :page(page) and page.number == number }
+
+// The warnings agree with the book that's drawn: a picture is whole just when some turn shows it.
+pub proof fn a_whole_picture_is_in_view(document: Document, first: Int) {
+  spec all = leaves(document)
+  claim is_seen_whole(document, first)
+    == any turned in 0..=all.size { is_picture(in_view(all, turned), first) }
+
+  spec slots = lay_out(document)
+  prove every turned in 0..=all.size {
+    if is_picture(in_view(all, turned), first) { is_seen_whole(document, first) }
+  } by {
+    each_turn_shows_the_next_pages(document, turned)
+  }
+
+  prove every at in 0..slots.size - 1 {
+    if document.folding != :one_sided
+        and at % 2 == 1
+        and holds(slots[at], first)
+        and holds(slots[at + 1], first + 1) {
+      is_picture(in_view(all, (at + 1) / 2), first)
+    }
+  } by {
+    each_turn_shows_the_next_pages(document, (at + 1) / 2)
+  }
+}
+
+spec fn is_picture(slots: [Slot], first: Int) -> Bool {
+  slots.size == 2 and holds(slots[0], first) and holds(slots[1], first + 1)
+}
 
 // A picture that's left out altogether isn't split.
 pub fn splits(document: Document) -> List<Split> {

@@ -9,6 +9,8 @@ import ./sheets { Sheet, Side, impose }
 pub data Bill { sheets: Int, color_sides: Int, mono_sides: Int, yen: Int }
 
 pub fn is_color(side: Side) -> Bool {
+  claim result == (color_pages(side.slots) > 0)
+
   side.slots.any(slot => slot is :page(page) and page.is_color)
 }
 

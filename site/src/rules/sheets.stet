@@ -1,8 +1,8 @@
 // Arranges a book's pages on the sheets that come out of the machine.
 import ./document { Document }
-import ./folded { as_read }
+import ./folded { as_printed, as_read }
 import ./layout { Slot, lay_out, pages_in }
-import ./paper { Spine }
+import ./paper { Folding, Spine }
 
 // One side of a sheet that will be folded, as you see it when you look at that side.
 pub data Halves { left: Slot, right: Slot }
@@ -16,6 +16,8 @@ pub type Sheet =
 pub data Side { slots: List<Slot> }
 
 pub fn Sheet.sides(self) -> List<Side> {
+  claim as_printed(result) == self
+
   match self {
     :folded(outside, inside) => [
       Side { slots: [outside.left, outside.right] },
@@ -34,6 +36,7 @@ pub fn impose(document: Document) -> List<Sheet> {
   claim pages_in(as_read(result, document.spine)) == document.pages.selected()
   claim if document.folding == :booklet { as_read(result, document.spine).size % 4 == 0 }
   claim result.size * document.folding.pages_per_sheet == lay_out(document).size
+  claim every sheet in result { folding_of(sheet) == document.folding }
 
   slots = lay_out(document)
   match document.folding {
@@ -47,6 +50,7 @@ pub fn impose(document: Document) -> List<Sheet> {
 fn nest(slots: [Slot], spine: Spine) -> List<Sheet> {
   require slots.size % 4 == 0
   claim result.size * 4 == slots.size
+  claim every sheet in result { sheet is :folded(_, _) }
   claim as_read(result, spine) == slots
 
   if slots.is_empty() { return [] }
@@ -71,6 +75,7 @@ fn side_by_side(first: Slot, second: Slot, spine: Spine) -> Halves {
 fn stack_two_sided(slots: [Slot]) -> List<Sheet> {
   require slots.size % 2 == 0
   claim result.size * 2 == slots.size
+  claim every sheet in result { sheet is :two_sided(_, _) }
   claim every spine: Spine { as_read(result, spine) == slots }
 
   if slots.is_empty() { return [] }
@@ -79,8 +84,17 @@ fn stack_two_sided(slots: [Slot]) -> List<Sheet> {
 
 fn stack_one_sided(slots: [Slot]) -> List<Sheet> {
   claim result.size == slots.size
+  claim every sheet in result { sheet is :one_sided(_) }
   claim every spine: Spine { as_read(result, spine) == slots }
 
   if slots.is_empty() { return [] }
   [Sheet.one_sided(slots[0])] + stack_one_sided(slots[1..])
+}
+
+spec fn folding_of(sheet: Sheet) -> Folding {
+  match sheet {
+    :folded(_, _) => :booklet
+    :two_sided(_, _) => :two_sided
+    :one_sided(_) => :one_sided
+  }
 }
