@@ -27,3 +27,24 @@ test "any text is read or refused" (text: Text, page_count: PageNumber) {
   numbers = parse(text, page_count) catch _ { return }
   expect numbers.is_sorted()
 }
+
+fn full_width(number: PageNumber) -> Text {
+  var digits = ""
+  for digit in "{number}".bytes { digits.push_char(Char(0xff10 + Int(digit - '0'))) }
+
+  digits
+}
+
+// The claims on `parse` begin after `respell`, so this covers what they leave out.
+test "a range is read alike from any keyboard" (a: PageNumber, b: PageNumber, single: PageNumber) {
+  (from, to) = (min(a, b), max(a, b))
+  all_pages = List<PageNumber>.filled_by(120, i => i + 1)
+  expected = all_pages.filter(number => from <= number <= to or number == single)
+  for dash in ["-", "－", "–", "—", "−", "ー", "ｰ", "〜", "～", "~"] {
+    for comma in [",", ", ", "，", "、", "､", "、　"] {
+      expect parse("{from}{dash}{to}{comma}{single}", 120) == expected
+      expect parse("{full_width(single)}{comma}{full_width(from)}{dash}{full_width(to)}", 120)
+        == expected
+    }
+  }
+}
