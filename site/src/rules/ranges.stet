@@ -36,10 +36,20 @@ pub fn parse(text: Str, page_count: PageNumber) -> List<PageNumber> {
 
 // A Japanese keyboard gives full-width digits, and commas and dashes of its own.
 fn respell(text: Str) -> Text {
-  var plain = unicode.nfkc(text).replace("、", ",")
+  var plain = ""
+  for letter in text.chars { plain.add(respell_letter(letter)) }
+
+  plain = plain.replace("、", ",")
   for dash in ["–", "—", "−", "ー", "〜", "~"] { plain = plain.replace(dash, "-") }
 
   plain
+}
+
+// A sign such as ② is a whole number, so it's set apart. Otherwise "①②" would be page 12.
+fn respell_letter(letter: Char) -> Text {
+  plain = unicode.nfkc("{letter}")
+  is_digit = letter is '0'..='9' | '０'..='９'
+  if not is_digit and plain.parse_digits(10) is not none { " {plain} " } else { plain }
 }
 
 fn parse_parts(plain: Str, page_count: PageNumber) -> List<(Int, Int)> {

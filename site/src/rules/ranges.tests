@@ -14,6 +14,11 @@ expect parse("1-2-3", 10) fails Mistake.unreadable("1-2-3")
 expect parse("-3", 10) fails Mistake.unreadable("-3")
 expect parse("99999999999999999999", 10) fails Mistake.unreadable(_)
 
+test "circled or raised numbers never run together into another page's number" {
+  expect parse("①-③、⑩", 20) == [1, 2, 3, 10]
+  expect parse(each("①②", "1②", "①２", "1²"), 20) fails Mistake.unreadable(_)
+}
+
 expect write([1, 2, 3, 7, 9, 10]) == "1-3, 7, 9-10"
 expect write([]) == ""
 
