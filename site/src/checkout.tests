@@ -1,5 +1,5 @@
 import test_tabs { css, role }
-import ./visits { go_to, order_sample }
+import ./visits { go_to, open_new, order_sample }
 
 with test_tabs
 
@@ -33,4 +33,14 @@ test "the printed slip has the notes and the total, and no buttons" {
   tab.set_printing(true)
   expect tab.is_visible("1-9, 2 blanks, 10") and tab.is_visible(css(".total"))
   expect not buttons.any(button => tab.is_visible(button))
+}
+
+test "the notes say when nothing is in color, and when nothing is selected" {
+  tab = open_new(1)
+  tab.click(css(".basket"))
+  expect tab.texts(css(".notes dd")) == ["1, 3 blanks", "None", "Spine on the right"]
+  tab.visit("/?document=1&step=pages")
+  tab.click("Print page 1")
+  tab.click(css(".basket"))
+  expect tab.count(css(".notes")) == 0 and tab.is_visible("No pages are selected.")
 }

@@ -1,4 +1,4 @@
-// Reads and writes page ranges, such as "1-8, 11, 14-".
+// Reads page ranges, such as "1-8, 11, 14-".
 import unicode
 import ./notation { makes_sense, names, part_names, range_in }
 import ./pages { PageNumber }
@@ -98,18 +98,4 @@ fn parse_part(typed: Str, page_count: PageNumber) -> (Int, Int) {
 
   if from > to { fail Mistake.backwards(from, to) }
   (from, to)
-}
-
-// Writes ascending page numbers as the fewest ranges.
-pub fn write(numbers: [PageNumber]) -> Text {
-  var runs = List<(Int, Int)>()
-  for number in numbers {
-    if edit runs.last() is some(run) and run.1 + 1 == number {
-      run.1 = number
-    } else {
-      runs.push((number, number))
-    }
-  }
-
-  runs.map(((from, to)) => if from == to { "{from}" } else { "{from}-{to}" }).join(", ")
 }

@@ -1,3 +1,5 @@
+import ./listing { write }
+
 expect parse("1-3, 7, 9-", 10) == [1, 2, 3, 7, 9, 10]
 expect parse("8, 2-4, 3 - 5,,", 10) == [2, 3, 4, 5, 8]
 expect parse("１〜３、５，７ー８", 10) == [1, 2, 3, 5, 7, 8]
@@ -18,9 +20,6 @@ test "circled or raised numbers never run together into another page's number" {
   expect parse("①-③、⑩", 20) == [1, 2, 3, 10]
   expect parse(each("①②", "1②", "①２", "1²"), 20) fails Mistake.unreadable(_)
 }
-
-expect write([1, 2, 3, 7, 9, 10]) == "1-3, 7, 9-10"
-expect write([]) == ""
 
 test "what's written reads back" (chosen: List<PageNumber>) {
   var numbers = chosen.sorted()

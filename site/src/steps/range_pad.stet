@@ -2,6 +2,7 @@
 import icons { Icon }
 import unicode
 import widgets/dialog
+import ../rules/listing
 import ../rules/pages { PageNumber }
 import ../rules/ranges { Mistake }
 
@@ -38,7 +39,7 @@ pub view RangePad(current: Str, page_count: PageNumber, on.accept: List<PageNumb
       </label>
       <p class="reading" class.danger={@reading is :problem(_)} role="status">
         match @reading {
-          :pages(numbers) => "{numbers.size.with_noun("page", "pages")}: {ranges.write(numbers)}"
+          :pages(numbers) => "{numbers.size.with_noun("page", "pages")}: {listing.write(numbers)}"
           :problem(message) => "{message}"
         }
       </p>

@@ -2,8 +2,8 @@
 import icons { Icon }
 import ../paper/face { PageFace }
 import ../rules/document { Change, Document }
+import ../rules/listing
 import ../rules/pages { max_pages }
-import ../rules/ranges
 import ../stepper { Stepper }
 import ./image_picker { ImagePicker }
 import ./range_pad { RangePad }
@@ -38,7 +38,7 @@ pub view PagesStep(document: Document, on.change: Change) {
   </div>
   if @is_entering_range {
     <RangePad
-      current={ranges.write(@selected)}
+      current={listing.write(@selected)}
       page_count={document.pages.count()}
       on.accept={
         on.change(:select_only(value))
@@ -51,7 +51,7 @@ pub view PagesStep(document: Document, on.change: Change) {
     if @selected.is_empty() {
       "No pages are selected. Tap the ones to print."
     } else {
-      "Printing {@selected.size} of {document.pages.count()}: {ranges.write(@selected)}. Tap a page to leave it out or bring it back."
+      "Printing {@selected.size} of {document.pages.count()}: {listing.write(@selected)}. Tap a page to leave it out or bring it back."
     }
   </p>
   <div class="tiles spine-{document.spine.name}">

@@ -1,0 +1,18 @@
+import ./examples { booklet }
+
+expect write([1, 2, 3, 7, 9, 10]) == "1-3, 7, 9-10"
+expect write([]) == ""
+
+test "the page order counts neighboring blanks and fillers together" {
+  expect page_order(booklet(8)) == "1-8"
+  expect page_order(booklet(6, [:set_blanks_before(1, 1), :set_selected(3, false)]))
+    == "blank, 1-2, 4-6, 2 blanks"
+  expect page_order(booklet(2, [:set_blanks_before(2, 3), :set_back_cover(true)]))
+    == "1, 6 blanks, 2"
+  expect page_order(booklet(2, [:select_only([])])) == ""
+}
+
+test "a color page that's left out isn't listed" {
+  expect in_color(booklet(5, [:set_all_color(true), :set_selected(3, false)])) == "1-2, 4-5"
+  expect in_color(booklet(5)) == ""
+}
