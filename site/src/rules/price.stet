@@ -31,6 +31,12 @@ pub fn bill(document: Document) -> Bill {
       result.color_sides * document.paper.color_yen + result.mono_sides * document.paper.mono_yen
     )
 
+  // The prices that are shown on the sides add up to the bill.
+  claim result.yen == document.copies * printed.sum(sheet => sheet_yen(sheet, document.paper))
+
+  // Coins can pay it exactly.
+  claim result.yen >= 0 and result.yen % 10 == 0
+
   // Nobody pays for more sheets than their pages and their own blanks need.
   claim result.sheets == placed_count(document).ceil_div(document.folding.pages_per_sheet)
 
@@ -45,13 +51,18 @@ pub fn bill(document: Document) -> Bill {
     mono_sides += sides.count(side => not is_color(side))
   }
 
+  proof sides_add_up(sheets, document.paper)
   proof color_sides_are_needed(sheets, document.spine)
   proof blanks_have_no_color(as_read(sheets, document.spine))
   one_copy = color_sides * document.paper.color_yen + mono_sides * document.paper.mono_yen
   Bill { sheets: sheets.size, color_sides, mono_sides, yen: document.copies * one_copy }
 }
 
-pub fn total_yen(documents: [Document]) -> Int { documents.sum(document => bill(document).yen) }
+pub fn total_yen(documents: [Document]) -> Int {
+  claim result >= 0 and result % 10 == 0
+
+  documents.sum(document => bill(document).yen)
+}
 
 // The pages whose sides already cost the color price.
 pub fn free_to_color(document: Document) -> List<Int> {
@@ -74,6 +85,18 @@ spec fn sides_with_color(sheet: Sheet) -> Int {
     :two_sided(front, back) => color_pages([front]) + color_pages([back])
     :one_sided(front) => color_pages([front])
   }
+}
+
+spec fn sheet_yen(sheet: Sheet, paper: Paper) -> Int {
+  sheet.sides().sum(side => side_yen(side, paper))
+}
+
+proof fn sides_add_up(sheets: [Sheet], paper: Paper) {
+  spec color_sides = sheets.sum(sides_with_color)
+  claim sheets.sum(sheet => sheet_yen(sheet, paper))
+    == color_sides * paper.color_yen + (sheets.sum(side_count) - color_sides) * paper.mono_yen
+
+  if sheets.size > 0 { sides_add_up(sheets[1..], paper) }
 }
 
 proof fn color_sides_are_needed(sheets: [Sheet], spine: Spine) {

@@ -1,6 +1,7 @@
 import ./document { Change }
 import ./examples { booklet }
 import ./pages { PageNumber }
+import ./paper { Folding }
 
 test "two color pages cost one color side if they share it, and two if they don't" {
   covers = booklet(8, [:set_color(1, true), :set_color(8, true)])
@@ -33,5 +34,21 @@ test "a page is free to color just when that leaves the price alone" (
   (free, yen) = (free_to_color(document), bill(document).yen)
   for page in document.pages.selected().first_items(6) {
     expect free.has(page.number) == (bill(document.after(:set_color(page.number, true))).yen == yen)
+  }
+}
+
+// This isn't proved, so every coloring is tried.
+test "in a small book, a page is free to color just when that leaves the price alone" {
+  plain = booklet(7, [:set_folding(each(Folding.all)), :set_blanks_before(3, each(0..=2))])
+  for coloring in 0..(1 << 7) {
+    var document = copy plain
+    for i in 0..7 {
+      document.apply(:set_color(i + 1, ((coloring >> i) & 1) == 1))
+    }
+
+    (free, yen) = (free_to_color(document), bill(document).yen)
+    for number in 1..=7 {
+      expect free.has(number) == (bill(document.after(:set_color(number, true))).yen == yen)
+    }
   }
 }
