@@ -62,6 +62,31 @@ pub fn lay_out(document: Document) -> List<Slot> {
   fill(slots, filler_at, (-slots.size).floor_mod(document.folding.pages_per_sheet))
 }
 
+pub proof fn no_page_is_repeated(document: Document, page: Page, earlier: Int, later: Int) {
+  spec slots = lay_out(document)
+
+  require 0 <= earlier < later < slots.size
+
+  claim not (slots[earlier] == :page(page) and slots[later] == :page(page))
+
+  if slots[earlier] == :page(page) and slots[later] == :page(page) {
+    spec a = pages_in(slots[..earlier]).size
+    spec b = pages_in(slots[..later]).size
+    place_among_pages(slots, earlier)
+    place_among_pages(slots, later)
+    place_among_pages(slots[..later], earlier)
+    prove a < b
+  }
+}
+
+proof fn place_among_pages(slots: [Slot], at: Int) {
+  require 0 <= at < slots.size
+  claim if slots[at] is :page(page) { pages_in(slots).get(pages_in(slots[..at]).size) == page }
+
+  prove slots == slots[..at] + [slots[at]] + slots[at + 1..]
+  prove pages_in(slots) == pages_in(slots[..at]) + pages_in([slots[at]]) + pages_in(slots[at + 1..])
+}
+
 fn place(pages: [Page], folding: Folding) -> List<Slot> {
   claim result == as_placed(pages, folding)
   claim pages_in(result) == pages

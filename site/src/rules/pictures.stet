@@ -1,6 +1,6 @@
 // Finds the two-page pictures whose halves won't face each other in the finished book.
 import ./document { Document }
-import ./layout { Slot, lay_out }
+import ./layout { Slot, lay_out, no_page_is_repeated }
 import ./leaves { each_turn_shows_the_next_pages, in_view, leaves }
 import ./pages { Page, PageNumber }
 
@@ -64,6 +64,15 @@ pub fn splits(document: Document) -> List<Split> {
     }
   }
 
+  claim every split in result {
+    all[split.first - 1].is_selected or all[split.first].is_selected
+  }
+
+  claim every i in 1..result.size { result[i - 1].first < result[i].first }
+  claim every split in result {
+    is_cause(split.cause, document, all[split.first - 1], all[split.first])
+  }
+
   slots = lay_out(document)
   broken = document.pages.all.filter(page => {
     is_printed_picture(document, page)
@@ -71,6 +80,23 @@ pub fn splits(document: Document) -> List<Split> {
   })
 
   broken.map(page => Split { first: page.number, cause: cause(document, slots, page) })
+}
+
+spec fn is_cause(reason: Cause, document: Document, first: Page, second: Page) -> Bool {
+  slots = lay_out(document)
+  is_printed = first.is_selected and second.is_selected
+  are_neighbors = any at in 1..slots.size {
+    slots[at - 1] == :page(first) and slots[at] == :page(second)
+  }
+
+  match reason {
+    :left_out(number) => any half in [first, second] {
+      half.number == number and not half.is_selected
+    }
+    :one_sided => is_printed and document.folding == :one_sided
+    :page_turn => is_printed and document.folding != :one_sided and are_neighbors
+    :blank_between => is_printed and document.folding != :one_sided and not are_neighbors
+  }
 }
 
 fn is_printed_picture(document: Document, first: Page) -> Bool {
@@ -90,11 +116,19 @@ fn faces_next(slots: [Slot], number: Int) -> Bool {
 }
 
 fn cause(document: Document, slots: [Slot], first: Page) -> Cause {
+  proved require slots == lay_out(document)
+  proved require first.half == :first and document.pages.all.has(first)
+  claim is_cause(result, document, first, document.pages.all[first.number])
+
   second = document.pages.all[first.number]
   if not first.is_selected { return :left_out(first.number) }
   if not second.is_selected { return :left_out(second.number) }
   if document.folding == :one_sided { return :one_sided }
 
   at = slots.find(:page(first)) else panic("a selected page has no slot")
+  prove every later in at + 1..slots.size { slots[later] != :page(first) } by {
+    no_page_is_repeated(document, first, at, later)
+  }
+
   if slots[at + 1] == :page(second) { :page_turn } else { :blank_between }
 }
