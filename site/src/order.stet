@@ -3,7 +3,7 @@
 import json { Json }
 import storage
 import extra/undo
-import ./rules/document { Change, Document }
+import ./rules/document { Change, Document, apply_to }
 import ./rules/price { total_yen }
 
 data Saved { documents: List<Document> = [], next_id: Int = 1 }
@@ -18,6 +18,10 @@ pub live yen = total_yen(@documents)
 pub live can_undo = @history.can_undo()
 pub live can_redo = @history.can_redo()
 
+// An id names one document, and is never handed out again, since Undo can bring its document back.
+tested claim every i in 1..@documents.size { @documents[i - 1].id < @documents[i].id }
+tested claim every document in @documents { document.id < @store.value.next_id }
+
 // Returns the id that the document was given.
 pub fn add(document: Document) -> Int {
   @history.record(@documents)
@@ -30,12 +34,7 @@ pub fn add(document: Document) -> Int {
 
 pub fn change(id: Int, wanted: Change) {
   before = copy @documents
-  @store.change(saved => {
-    if edit saved.documents.first_where(it => it.id == id) is some(document) {
-      document.apply(wanted)
-    }
-  })
-
+  @store.change(saved => apply_to(edit saved.documents, id, wanted))
   if @documents != before { @history.record(before) }
 }
 

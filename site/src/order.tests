@@ -1,9 +1,16 @@
-import test_tabs { css, open_tab }
-import ./visits { choose, enter, go_to, open_sample, order_sample }
+import test_tabs { BrowserTab, css, open_tab, role }
+import ./visits { choose, enter, go_to, open_new, open_sample, order_sample }
 
 with test_tabs
 
 const copies = "Copies of Night Train Cats"
+
+fn add_titled(tab: BrowserTab, title: Str) {
+  tab.click("Add a document")
+  go_to(tab, "Pages")
+  enter(tab, "Title", title)
+  tab.click(css(".basket"))
+}
 
 // One copy of the sample has five color sides and one in black and white, so it costs ¥260.
 test "the order is priced by its copies, and outlasts a reload" {
@@ -55,13 +62,7 @@ test "a damaged order is set aside" {
 
 test "removing a document leaves those before and after it" {
   tab = order_sample()
-  for title in ["Second", "Third"] {
-    tab.click("Add a document")
-    go_to(tab, "Pages")
-    enter(tab, "Title", title)
-    tab.click(css(".basket"))
-  }
-
+  for title in ["Second", "Third"] { add_titled(tab, title) }
   tab.click("Remove Second")
   expect tab.texts(css(".document h2")) == ["Night Train Cats", "Third"]
 }
@@ -71,4 +72,32 @@ test "a tap that changes nothing isn't a step to undo" {
   for _ in 0..2 { choose(tab, "A3 paper") }
   tab.click("Undo")
   expect tab.texts(css(".basket")) == ["Order ¥1,300"]
+}
+
+test "a document that's added after a removal or an Undo gets an id of its own" {
+  tab = order_sample()
+  add_titled(tab, "Second")
+  tab.click("Remove Night Train Cats")
+  add_titled(tab, "Third")
+  tab.click("Remove Third")
+  tab.click("Undo")
+  add_titled(tab, "Fourth")
+  tab.click("Copies of Third: more")
+  expect tab.texts(css(".document h2")) == ["Second", "Third", "Fourth"]
+  expect tab.texts(css(".cost")) == ["¥40", "¥80", "¥40"]
+
+  tab.click("Start over")
+  tab.click(role(:button, "Empty the order"))
+  tab.click("Try the sample")
+  expect tab.address().contains("document=5&")
+}
+
+test "two tabs that edit one document keep each other's changes" {
+  first = open_new(8)
+  second = open_tab("/?document=1&step=color")
+  first.click("Print page 2")
+  second.click("Page 5 in color")
+  first.click("Print page 7")
+  second.click(css(".basket"))
+  expect second.texts(css(".notes dd"))[..2] == ["1, 3-6, 8, 2 blanks", "5"]
 }
