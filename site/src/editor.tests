@@ -1,0 +1,126 @@
+// No claim reaches what a view draws, so these read whole books back from the screen.
+import json { Json }
+import test_tabs { BrowserTab, css, open_tab }
+import ./rules/pages { BlankCount }
+import ./rules/paper { Folding, Paper, Spine }
+import ./visits { choose, go_to, meter, open_new }
+
+with test_tabs
+
+data Marks { is_left_out: Bool, is_color: Bool, blanks: BlankCount }
+type FileMarks = List<Marks> where 1 <= it.size <= 9
+
+data Stored { documents: List<Document>, next_id: Int }
+Stored is Json
+
+fn open_stored(document: Document) -> BrowserTab {
+  tab = open_tab("/?document=1")
+  tab.store(:local, "order", json.encode(Stored { documents: [document], next_id: 2 }))
+  tab.reload()
+  tab
+}
+
+// The book by README.md's rules, as each of its pages is labeled on the screen.
+fn expected_book(file: [Marks], folding: Folding, has_back_cover: Bool) -> List<Text> {
+  var book = List<Text>()
+  for i, marks in file {
+    if marks.is_left_out { continue }
+    if folding != :one_sided { book.grow_by(marks.blanks, "blank") }
+    book.push("{i + 1}")
+  }
+
+  is_covered = has_back_cover and file.count(marks => not marks.is_left_out) > 1
+  multiple = match folding {
+    :booklet => 4
+    :two_sided => 2
+    :one_sided => 1
+  }
+
+  while book.size % multiple != 0 {
+    book.insert(if is_covered { book.size - 1 } else { book.size }, "filler")
+  }
+
+  book
+}
+
+// Each side's pages from left to right. In a booklet they add up to one more than its page count.
+fn expected_sides(book: [Text], folding: Folding, spine: Spine) -> List<List<Text>> {
+  if folding != :booklet { return book.map(page => [page]) }
+
+  List.filled_by(book.size / 2, i => {
+    (early, late) = (book[i], book[book.size - 1 - i])
+    if (i % 2 == 0) == (spine == :right) { [early, late] } else { [late, early] }
+  })
+}
+
+test "the openings, the sheets, their prices and the review all show the same book" (
+  file: FileMarks,
+  folding: Folding,
+  spine: Spine,
+  paper: Paper,
+  has_back_cover: Bool,
+) {
+  set_time_limit(120s)
+  var document = Document {
+    id: 1,
+    pages: Pages(file.size),
+    folding,
+    spine,
+    paper,
+    has_back_cover,
+    copies: 3,
+  }
+
+  for i, marks in file {
+    document.apply(:set_selected(i + 1, not marks.is_left_out))
+    document.apply(:set_color(i + 1, marks.is_color))
+    document.apply(:set_blanks_before(i + 1, marks.blanks))
+  }
+
+  book = expected_book(file, folding, has_back_cover)
+  tab = open_stored(document)
+  go_to(tab, "Blanks")
+  expect tab.texts(css(".opening .folio")) == book
+
+  go_to(tab, "Sheets")
+  sides = expected_sides(book, folding, spine)
+  expect tab.texts(css(".side .folio")) == sides.flat_map(side => side)
+  color_yen = if paper == :a3 { 80 } else { 50 }
+  rates = sides.map(
+    side => if side.any(label => label.to_int() is some(number) and file[number - 1].is_color) {
+      color_yen
+    } else {
+      10
+    }
+  )
+  expect tab.texts(css(".rate"))
+    == rates.map(rate => if rate == 10 { "B&W ¥10" } else { "Color ¥{rate}" })
+  expect meter(tab)[3] == yen(3 * rates.sum())
+
+  go_to(tab, "Review")
+  var seen = tab.texts(css(".showing .folio"))
+  while not book.is_empty() and not tab.is_disabled("Turn the page") {
+    tab.click("Turn the page")
+    seen.append(tab.texts(css(".showing .folio")))
+  }
+
+  expect seen == book
+}
+
+fn is_left_of(tab: BrowserTab, page: Str, other: Str) -> Bool {
+  tab.bounding_box(css(".folio", text: page)).x < tab.bounding_box(css(".folio", text: other)).x
+}
+
+// The style sheets set the direction, so the order in the markup doesn't show it.
+test "pages lie to the left and right on the screen as they will on paper" {
+  spine = each(Spine.all)
+  tab = open_new(4)
+  go_to(tab, "Paper")
+  choose(tab, spine.label)
+  for step in ["Pages", "Color", "Pictures", "Blanks", "Sheets", "Review"] {
+    go_to(tab, step)
+    if step == "Review" { tab.click("Turn the page") }
+    expect is_left_of(tab, "2", "3") == (spine == :left)
+    if step == "Sheets" { expect is_left_of(tab, "4", "1") == (spine == :left) }
+  }
+}
