@@ -78,7 +78,11 @@ pub fn apply_to(edit documents: List<Document>, id: Int, change: Change) {
   spec were = old documents
   claim documents.size == were.size
   claim every i, document in documents {
-    if were.find_where(was => was.id == id) == i { is_outcome(change, were[i], document) } else { document == were[i] }
+    if were.find_where(was => was.id == id) == i {
+      is_outcome(change, were[i], document)
+    } else {
+      document == were[i]
+    }
   }
 
   if edit documents.first_where(it => it.id == id) is some(document) { document.apply(change) }

@@ -119,12 +119,15 @@ pub fn Pages.unpair(edit self, number: PageNumber) {
 // between its halves.
 pub fn Pages.align_pictures(edit self) {
   claim is_realigned(old @all, @all)
+  claim every i in 0..@all.size { is_aligned(@all, i) }
 
   spec were = @all
   var position = 0
   for i in 0..@all.size {
     invariant @all.size == were.size
     invariant every done in 0..i { may_become(were, done, @all[done]) }
+    invariant position == room_for(@all[..i])
+    invariant every done in 0..i { is_aligned(@all, done) }
     invariant every ahead in i..were.size {
       @all[ahead]
         == if ahead == i and begins_whole_picture(were, i - 1) {
@@ -145,5 +148,19 @@ pub fn Pages.align_pictures(edit self) {
     }
 
     position += @all[i].blanks_before + 1
+  }
+}
+
+// How many pages of a two-sided book these take, with their blanks.
+pub spec fn room_for(pages: [Page]) -> Int {
+  pages.sum(page => if page.is_selected { page.blanks_before + 1 } else { 0 })
+}
+
+// Any picture that begins here is on the back of a leaf.
+pub spec fn is_aligned(all: [Page], i: Int) -> Bool {
+  if begins_whole_picture(all, i) {
+    (room_for(all[..i]) + all[i].blanks_before) % 2 == 1
+  } else {
+    true
   }
 }
