@@ -1,7 +1,7 @@
 // Writes lists of pages, such as "1-4, blank, 7, 2 blanks". People edit their own file from these.
 import ./document { Document }
 import ./folded { as_read }
-import ./layout { lay_out }
+import ./layout { Slot, lay_out }
 import ./notation { as_followed, blank_pages, is_spaces, numbered_pages, pages_of, range_in }
 import ./pages { PageNumber }
 import ./sheets { impose }
@@ -11,9 +11,14 @@ type Count = Int where it >= 1
 type Run = pages(Span) | blanks(Count)
 
 pub fn page_order(document: Document) -> Text {
-  claim as_followed(result) == as_read(impose(document), document.spine).map(slot => slot.number())
+  claim as_followed(result) == as_read(impose(document), document.spine).map(label)
 
   write_out(lay_out(document).map(slot => slot.number()))
+}
+
+// This doesn't use `Slot.number`, since a slip there would be in both the line and its claim.
+spec fn label(slot: Slot) -> Int? {
+  if slot is :page(page) { page.number } else { none }
 }
 
 // The pages to print in color. It's empty if there are none.
