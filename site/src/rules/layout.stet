@@ -70,21 +70,13 @@ pub proof fn no_page_is_repeated(document: Document, page: Page, earlier: Int, l
   claim not (slots[earlier] == :page(page) and slots[later] == :page(page))
 
   if slots[earlier] == :page(page) and slots[later] == :page(page) {
-    spec a = pages_in(slots[..earlier]).size
-    spec b = pages_in(slots[..later]).size
-    place_among_pages(slots, earlier)
-    place_among_pages(slots, later)
     place_among_pages(slots[..later], earlier)
-    prove a < b
   }
 }
 
 proof fn place_among_pages(slots: [Slot], at: Int) {
   require 0 <= at < slots.size
   claim if slots[at] is :page(page) { pages_in(slots).get(pages_in(slots[..at]).size) == page }
-
-  prove slots == slots[..at] + [slots[at]] + slots[at + 1..]
-  prove pages_in(slots) == pages_in(slots[..at]) + pages_in([slots[at]]) + pages_in(slots[at + 1..])
 }
 
 fn place(pages: [Page], folding: Folding) -> List<Slot> {
@@ -94,10 +86,7 @@ fn place(pages: [Page], folding: Folding) -> List<Slot> {
   claim every slot in result { slot != :filler }
 
   var slots = List<Slot>()
-  for at, page in pages {
-    invariant slots == as_placed(pages[..at], folding)
-    invariant pages_in(slots) == pages[..at]
-
+  for page in pages {
     // A blank can't help loose one-sided sheets, so it would only waste one.
     if folding != :one_sided { slots.grow_by(page.blanks_before, :blank(page.number)) }
     slots.push(:page(page))

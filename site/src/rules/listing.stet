@@ -43,7 +43,6 @@ fn write_out(entries: [PageNumber?]) -> Text {
   all = runs(entries)
   var line = ""
   for at, run in all {
-    invariant line.is_empty() == (at == 0)
     invariant as_followed(line) == all[..at].flat_map(entries_of)
 
     words = write_run(run)
@@ -142,6 +141,4 @@ proof fn blanks_read_back(count: Count) {
   claim pages_of("{count} blanks".trim()) == blank_pages(count)
 
   number_reads_back(count, 0)
-  cut_join("{count}", ' ', "blanks")
-  prove "{count} blanks".trim() == "{count} blanks"
 }

@@ -16,13 +16,20 @@ pub fn offers(document: Document) -> List<Offer> {
   (split_now, yen_now) = (split_pages(document), bill(document).yen)
   var found = List<Offer>()
   for change in proposals(document) {
+    // These keep the search short, since an offer that's been found isn't looked at again.
+    invariant every earlier in found { is_honest(earlier, document) }
+    invariant every earlier in found { keeps_contents(document, document.after(earlier.change)) }
+
     changed = document.after(change)
     still_split = split_pages(changed)
     joins = split_now.filter(first => not still_split.has(first))
     extra_yen = bill(changed).yen - yen_now
     is_harmless = still_split.all(first => split_now.has(first))
     if is_harmless and (joins.size > 0 or extra_yen < 0) {
-      found.push(Offer { change, joins, extra_yen })
+      offer = Offer { change, joins, extra_yen }
+      prove is_honest(offer, document)
+      prove keeps_contents(document, changed)
+      found.push(offer)
     }
   }
 
@@ -32,6 +39,8 @@ pub fn offers(document: Document) -> List<Offer> {
 // An offer names its true price, joins just the pictures that it says it does, and splits no
 // others.
 spec fn is_honest(offer: Offer, document: Document) -> Bool {
+  opaque
+
   changed = document.after(offer.change)
   offer.extra_yen == bill(changed).yen - bill(document).yen and every first: PageNumber {
     offer.joins.has(first) == (is_split(document, first) and not is_split(changed, first))
@@ -48,6 +57,8 @@ spec fn is_split(document: Document, first: Int) -> Bool {
 // Leaving out a page or its color would save money, and unlinking a picture would end its warning,
 // but the customer asked for those. So only the blanks and the back cover may differ.
 spec fn keeps_contents(before: Document, after: Document) -> Bool {
+  opaque
+
   (were, are) = (before.pages.all, after.pages.all)
   after == Document { ..before, pages: after.pages, has_back_cover: after.has_back_cover }
     and are.size == were.size

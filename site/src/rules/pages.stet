@@ -124,10 +124,14 @@ pub fn Pages.align_pictures(edit self) {
   spec were = @all
   var position = 0
   for i in 0..@all.size {
-    invariant @all.size == were.size
-    invariant every done in 0..i { may_become(were, done, @all[done]) }
+    // The pages behind are finished.
+    invariant every done in 0..i {
+      may_become(were, done, @all[done]) and is_aligned(@all, done)
+    }
+
     invariant position == room_for(@all[..i])
-    invariant every done in 0..i { is_aligned(@all, done) }
+
+    // Those ahead are untouched, apart from the second half of a picture that has just begun.
     invariant every ahead in i..were.size {
       @all[ahead]
         == if ahead == i and begins_whole_picture(were, i - 1) {
