@@ -64,3 +64,14 @@ test "a touch that's taken over by scrolling turns nothing, and a second finger 
   tab.finger_up()
   expect caption_on(tab) == "Open at page 4 and blank"
 }
+
+test "a shut book opens wherever it's tapped" {
+  x = each(50.0, 500.0)
+  tab = open_tab("/")
+  tab.click("Turn back")
+  swipe(tab, x, x)
+  expect caption_on(tab) == "Open at page 2 and page 3"
+  for _ in 0..5 { tab.click("Turn the page") }
+  swipe(tab, x, x)
+  expect caption_on(tab) == "Open at page 9 and blank"
+}

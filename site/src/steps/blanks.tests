@@ -99,3 +99,29 @@ test "many splits are summed up, and one offer joins them all" {
   take_offer(tab, "Put a blank before page 2")
   expect meter(tab) == ["4", "4", "0", "¥80"]
 }
+
+test "a back cover is offered when it can share a color side with the front" {
+  tab = open_new(6)
+  go_to(tab, "Color")
+  for number in [1, 6] { tab.click("Page {number} in color") }
+  go_to(tab, "Blanks")
+  expect tab.texts(css(".offer"))
+    == ["Make the last page the back cover Needs fewer color sides Save ¥40"]
+  tab.click(css(".offer"))
+  expect book(tab) == "1 2 3 4 5 filler filler 6"
+  expect meter(tab)[3] == "¥80"
+}
+
+test "moving the blanks joins the pictures, and leaves the colors alone" {
+  tab = open_new(10)
+  go_to(tab, "Color")
+  tab.click("All in color")
+  tab.click("Page 4 in color")
+  go_to(tab, "Pictures")
+  for first in [3, 6] { tab.click("Link pages {first} and {first + 1}") }
+  go_to(tab, "Blanks")
+  expect tab.texts(css(".offer")) == ["Move the blanks for me Joins pages 3–4 Same price"]
+  tab.click(css(".offer"))
+  expect book(tab) == "1 2 blank 3 4 5 blank 6 7 8 9 10"
+  expect tab.texts(css(".opening .mono .folio")) == ["4"]
+}

@@ -35,3 +35,18 @@ test "a page that's left out can't be linked" {
   go_to(tab, "Pictures")
   expect tab.texts(css(".tiles button")) == ["1–2"]
 }
+
+test "a picture is shown for as long as either half is printed" {
+  tab = open_new(4)
+  go_to(tab, "Pictures")
+  tab.click("Link pages 2 and 3")
+  var verdicts = List<List<Text>>()
+  for number in [2, 3, 2] {
+    go_to(tab, "Pages")
+    tab.click("Print page {number}")
+    go_to(tab, "Pictures")
+    verdicts.push(tab.texts(css(".verdict")))
+  }
+
+  expect verdicts == [["Split"], [], ["Split"]]
+}

@@ -50,3 +50,10 @@ test "the first digit replaces the range that's shown, and a comma adds to it" {
 
   expect tab.texts(css(".reading")) == ["4 pages: 2-4, 9"]
 }
+
+test "All brings back every page, up to the last" {
+  tab = open_new(5)
+  for number in [1, 5] { tab.click("Print page {number}") }
+  for key in ["Enter a range", "All", "Use these pages"] { tab.click(role(:button, key)) }
+  expect tab.texts(css(".tile[aria-pressed=true] .folio")) == ["1", "2", "3", "4", "5"]
+}

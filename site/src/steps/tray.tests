@@ -41,3 +41,15 @@ test "a side is priced by its paper" {
   go_to(tab, "Sheets")
   expect tab.texts(css(".rate"))[2..4] == ["Color ¥80", "B&W ¥10"]
 }
+
+// The reading order is proved for sheets that are put together in just this way.
+test "the sheets say how to put them together" {
+  tab = open_sample()
+  go_to(tab, "Sheets")
+  expect tab.has_text(css(".lead"), "with the insides up and sheet 1 at the bottom")
+  expect tab.texts(css(".sheet h2")) == ["Sheet 1", "Sheet 2", "Sheet 3"]
+  go_to(tab, "Paper")
+  choose(tab, "Flat, two-sided")
+  go_to(tab, "Sheets")
+  expect tab.has_text(css(".lead"), "with sheet 1 on top, then staple the right edge.")
+}
