@@ -1,4 +1,6 @@
+import json
 import test_tabs { BrowserTab, css, open_tab, role }
+import ./rules/pages { Pages }
 import ./visits { choose, enter, go_to, open_new, open_sample, order_sample }
 
 with test_tabs
@@ -10,6 +12,18 @@ fn add_titled(tab: BrowserTab, title: Str) {
   go_to(tab, "Pages")
   enter(tab, "Title", title)
   tab.click(css(".basket"))
+}
+
+fn saved_by(tab: BrowserTab) -> Saved {
+  json.try_decode<Saved>(tab.stored(:local, "order") else "") else panic("no order is saved")
+}
+
+// A tab that's frozen, or that has been left by a link, doesn't hear of another's save.
+fn add_elsewhere(tab: BrowserTab, is_heard: Bool) {
+  var saved = saved_by(tab)
+  saved.documents.push(Document { id: saved.next_id, name: "Elsewhere", pages: Pages(4) })
+  saved.next_id += 1
+  tab.store(:local, "order", json.encode(saved), is_heard: is_heard)
 }
 
 // One copy of the sample has five color sides and one in black and white, so it costs ¥260.
@@ -100,4 +114,14 @@ test "two tabs that edit one document keep each other's changes" {
   first.click("Print page 7")
   second.click(css(".basket"))
   expect second.texts(css(".notes dd"))[..2] == ["1, 3-6, 8, 2 blanks", "5"]
+}
+
+test "Undo leaves a document that another tab added while this one was frozen" {
+  tab = order_sample()
+  tab.click("{copies}: more")
+  add_elsewhere(tab, is_heard: false)
+  if each(false, true) { tab.click("{copies}: more") }
+  tab.click("Undo")
+  expect tab.texts(css(".document h2")) == ["Night Train Cats", "Elsewhere"]
+  expect tab.value(copies) == "6" and tab.is_disabled("Undo")
 }
