@@ -1,4 +1,5 @@
 import json
+import random
 import test_tabs { BrowserTab, css, open_tab, role }
 import ./rules/pages { Pages }
 import ./visits { choose, enter, go_to, open_new, open_sample, order_sample }
@@ -124,4 +125,61 @@ test "Undo leaves a document that another tab added while this one was frozen" {
   tab.click("Undo")
   expect tab.texts(css(".document h2")) == ["Night Train Cats", "Elsewhere"]
   expect tab.value(copies) == "6" and tab.is_disabled("Undo")
+}
+
+type Move = add | more_copies | remove | start_over | undo | redo | heard_save | missed_save
+
+// Undo and Redo are the likeliest, so that several come in a row.
+const moves: List<Move> = Move.all + [Move.undo, Move.undo, Move.undo, Move.redo]
+
+fn add_by(tab: BrowserTab, button: Str) {
+  tab.click(button)
+  tab.click(css(".basket"))
+}
+
+// An empty order can only be added to.
+fn make_move(tab: BrowserTab, move: Move) {
+  first = ".document:first-child"
+  match move {
+    :heard_save | :missed_save => add_elsewhere(tab, is_heard: move == :heard_save)
+    :undo => if tab.is_enabled("Undo") { tab.click("Undo") }
+    :redo => if tab.is_enabled("Redo") { tab.click("Redo") }
+    _ if tab.count(css(first)) == 0 => add_by(tab, "Try the sample")
+    :add => add_by(tab, "Add a document")
+    :more_copies => tab.click(css("{first} .stepper button:last-child"))
+    :remove => tab.click(css("{first} .tools .icon"))
+    :start_over => {
+      tab.click("Start over")
+      tab.click(role(:button, "Empty the order"))
+    }
+  }
+}
+
+// Opening a tab in Chromium is slow, so this draws a few long runs and not many short ones.
+test "Undo and Redo retrace just what this tab has saved since another last did" {
+  set_time_limit(120s)
+  var rng = random.new(each(1, 2, 3, 4))
+  tab = order_sample()
+  var past: List<List<Document>> = [[]], future = List<List<Document>>()
+  for _ in 0..50 {
+    move = moves[rng.below(moves.size)]
+    before = saved_by(tab).documents
+    make_move(tab, move)
+    after = saved_by(tab).documents
+    match move {
+      :heard_save | :missed_save => (past, future) = ([], [])
+      :undo => {
+        expect after == (past.last() else before)
+        if past.pop() is not none { future.push(before) }
+      }
+      :redo => {
+        expect after == (future.last() else before)
+        if future.pop() is not none { past.push(before) }
+      }
+      else => if after != before {
+        past.push(before)
+        future.clear()
+      }
+    }
+  }
 }
