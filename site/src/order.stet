@@ -3,6 +3,7 @@
 import json { Json }
 import storage
 import extra/undo
+import widgets/toasts
 import ./rules/document { Change, Document, apply_to }
 import ./rules/price { total_yen }
 
@@ -24,36 +25,56 @@ tested claim every document in @documents { document.id < @store.value.next_id }
 
 // Returns the id that the document was given.
 pub fn add(document: Document) -> Int {
-  @history.record(@documents)
-  @store.change(saved => {
+  save(saved => {
     saved.documents.push(Document { ..document, id: saved.next_id })
     saved.next_id += 1
-    saved.next_id - 1
   })
+
+  @store.value.next_id - 1
 }
 
-pub fn change(id: Int, wanted: Change) {
-  before = copy @documents
-  @store.change(saved => apply_to(edit saved.documents, id, wanted))
-  if @documents != before { @history.record(before) }
-}
+pub fn change(id: Int, wanted: Change) { save(saved => apply_to(edit saved.documents, id, wanted)) }
 
 pub fn remove(id: Int) {
-  @history.record(@documents)
-  @store.change(saved => saved.documents.retain(document => document.id != id))
+  save(saved => saved.documents.retain(document => document.id != id))
 }
 
-pub fn clear() {
-  @history.record(@documents)
-  @store.change(saved => saved.documents.clear())
-}
+pub fn clear() { save(saved => saved.documents.clear()) }
 
 pub fn go_back() {
   var earlier = copy @documents
-  if @history.undo(edit earlier) { @store.change(saved => saved.documents = copy earlier) }
+  if @history.undo(edit earlier) { restore(earlier) }
 }
 
 pub fn go_forward() {
   var later = copy @documents
-  if @history.redo(edit later) { @store.change(saved => saved.documents = copy later) }
+  if @history.redo(edit later) { restore(later) }
+}
+
+// Makes a change as one step. A frozen tab doesn't hear of another's save, so here and in `restore`
+// what's saved may be newer than what's shown.
+fn save(make_change: pure fn(edit Saved)) {
+  shown = copy @store.value
+  before = @store.change(saved => {
+    found = copy saved
+    make_change(edit saved)
+    found
+  })
+
+  if before != shown { @history.clear() }
+  if before != @store.value { @history.record(before.documents) }
+}
+
+fn restore(version: List<Document>) {
+  shown = copy @store.value
+  is_restored = @store.change(saved => {
+    if saved != shown { return false }
+    saved.documents = copy version
+    true
+  })
+
+  if not is_restored {
+    @history.clear()
+    toasts.show("The order was changed in another tab, so this is how it stands now.")
+  }
 }
