@@ -75,6 +75,19 @@ test "a damaged order is set aside" {
   expect tab.is_visible("Try the sample")
 }
 
+test "a saved order is set aside if its ids clash, or soon would" {
+  (second_id, next_id, cards) = each((1, 2, 0), (2, 2, 0), (2, 3, 2))
+  text = `{"documents":[{"id":1,PAGES},{"id":ID,PAGES}],"next_id":NEXT}`
+    .replace("PAGES", `"pages":{"all":[{"number":1}]}`)
+    .replace("ID", "{second_id}")
+    .replace("NEXT", "{next_id}")
+
+  tab = open_tab("/")
+  tab.store(:local, "order", text)
+  tab.reload()
+  expect tab.count(css(".document")) == cards
+}
+
 test "removing a document leaves those before and after it" {
   tab = order_sample()
   for title in ["Second", "Third"] { add_titled(tab, title) }
