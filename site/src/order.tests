@@ -15,15 +15,14 @@ fn add_titled(tab: BrowserTab, title: Str) {
   tab.click(css(".basket"))
 }
 
-fn saved_by(tab: BrowserTab) -> Saved {
-  json.try_decode<Saved>(tab.stored(:local, "order") else "") else panic("no order is saved")
+fn saved_by(tab: BrowserTab) -> Basket {
+  json.try_decode<Basket>(tab.stored(:local, "order") else "") else panic("no order is saved")
 }
 
 // A tab that's frozen, or that has been left by a link, doesn't hear of another's save.
 fn add_elsewhere(tab: BrowserTab, is_heard: Bool) {
   var saved = saved_by(tab)
-  saved.documents.push(Document { id: saved.next_id, name: "Elsewhere", pages: Pages(4) })
-  saved.next_id += 1
+  saved.add(Document { id: 0, name: "Elsewhere", pages: Pages(4) })
   tab.store(:local, "order", json.encode(saved), is_heard: is_heard)
 }
 

@@ -38,6 +38,7 @@ pub type Change =
 
 pub fn Document.apply(edit self, change: Change) {
   claim is_outcome(change, old self, self)
+  claim @id == old @id
 
   match change {
     :rename(name) => @name = name
@@ -71,21 +72,6 @@ pub fn Document.after(self, change: Change) -> Document {
   var changed = copy self
   changed.apply(change)
   changed
-}
-
-// Changes the document that has this id. It may have gone, if another tab removed it.
-pub fn apply_to(edit documents: List<Document>, id: Int, change: Change) {
-  spec were = old documents
-  claim documents.size == were.size
-  claim every i, document in documents {
-    if were.find_where(was => was.id == id) == i {
-      is_outcome(change, were[i], document)
-    } else {
-      document == were[i]
-    }
-  }
-
-  if edit documents.first_where(it => it.id == id) is some(document) { document.apply(change) }
 }
 
 pub fn Document.title(self) -> Text {

@@ -1,0 +1,60 @@
+// The documents of an order.
+import json { Json }
+import ./document { Change, Document }
+import ./outcomes { is_outcome }
+
+pub type Basket { pub readonly documents: List<Document> = [], pub readonly next_id: Int = 1 }
+  // An id names one document, and the next one is free.
+  // allow(slow-guard): each document is added by hand, so an order has few.
+  claim every later in 0..@documents.size {
+    every earlier in 0..later { @documents[earlier].id < @documents[later].id }
+  }
+  claim every document in @documents { document.id < @next_id }
+
+pub Basket is Json
+
+pub fn Basket.new() -> Basket { Basket {} }
+
+pub fn Basket.add(edit self, document: Document) {
+  claim @documents == old @documents + [Document { ..document, id: old @next_id }]
+  claim @next_id == old @next_id + 1
+
+  @documents.push(Document { ..document, id: @next_id })
+  @next_id += 1
+}
+
+// The document may have gone, if another tab removed it.
+pub fn Basket.apply(edit self, id: Int, change: Change) {
+  spec were = old @documents
+  claim @documents.size == were.size and @next_id == old @next_id
+  claim every i, document in @documents {
+    if were[i].id == id { is_outcome(change, were[i], document) } else { document == were[i] }
+  }
+
+  if edit @documents.first_where(it => it.id == id) is some(document) { document.apply(change) }
+}
+
+pub fn Basket.remove(edit self, id: Int) {
+  claim @documents == (old @documents).filter(document => document.id != id)
+  claim @next_id == old @next_id
+
+  @documents.retain(document => document.id != id)
+}
+
+pub fn Basket.clear(edit self) {
+  claim @documents.is_empty() and @next_id == old @next_id
+
+  @documents.clear()
+}
+
+// Brings back another version's documents, unless the basket has changed since it was `shown`. No
+// id is handed out again, since Redo can bring its document back.
+pub fn Basket.restore(edit self, version: Basket, shown: Basket) -> Bool {
+  claim result == (old self == shown)
+  claim if result { @documents == version.documents } else { self == old self }
+  claim @next_id >= old @next_id
+
+  if self != shown { return false }
+  self = Basket { ..version, next_id: max(@next_id, version.next_id) }
+  true
+}
