@@ -74,6 +74,18 @@ test "a damaged order is set aside" {
   expect tab.is_visible("Try the sample")
 }
 
+test "the customer is told when their order can't be read, until they begin another" {
+  message = "Your saved order couldn't be read, so this is a new one."
+  tab = open_tab("/")
+  expect not tab.is_visible(message)
+  tab.store(:local, "order", `{"documents":[{"id":1,"pages":`)
+  tab.visit(each("/", "/?document=1&step=color"))
+  expect tab.is_visible(message)
+  tab.visit("/")
+  tab.click("Start a document")
+  expect not tab.is_visible(message)
+}
+
 test "a saved order is set aside if its ids clash, or soon would" {
   (second_id, next_id, cards) = each((1, 2, 0), (2, 2, 0), (2, 3, 2))
   text = `{"documents":[{"id":1,PAGES},{"id":ID,PAGES}],"next_id":NEXT}`
