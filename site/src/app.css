@@ -28,6 +28,8 @@
   white-space: nowrap;
 }
 
+.unreadable { margin: 1rem var(--gutter) 0 }
+
 @media (width < 34rem) {
   .top:has(.basket) .logo span {
     position: absolute;

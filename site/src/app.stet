@@ -38,6 +38,12 @@ view Kiosk(children: view()) {
         </a>
       }
     </header>
+    if order.is_unreadable {
+      <div class="notice bad unreadable" role="alert">
+        <Icon name={icons.triangle_alert}/>
+        <p>"Your saved order couldn't be read, so this is a new one."</p>
+      </div>
+    }
     children()
     <toasts.ToastList/>
     <dialog.ConfirmDialog/>

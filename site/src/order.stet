@@ -13,6 +13,7 @@ var history = undo.History<Basket>.new(max_steps: 200)
 
 pub live documents = @store.value.documents
 pub live yen = total_yen(@documents)
+pub live is_unreadable = @store.is_unreadable
 pub live can_undo = @history.can_undo()
 pub live can_redo = @history.can_redo()
 
