@@ -20,6 +20,13 @@ test "a title that's typed just before leaving is kept" {
   expect tab.texts(css(".document h2")) == ["Moth Club"]
 }
 
+test "a title that's typed just before a reload is kept" {
+  tab = open_new(4)
+  tab.type("Title", "Moth Club")
+  tab.reload()
+  expect tab.value("Title") == "Moth Club"
+}
+
 test "Undo brings back the marks on pages that a shorter file had dropped" {
   tab = open_new(8)
   tab.click("Print page 7")
