@@ -124,3 +124,34 @@ test "pages lie to the left and right on the screen as they will on paper" {
     if step == "Sheets" { expect is_left_of(tab, "4", "1") == (spine == :left) }
   }
 }
+
+type Exit = reload | back | close | link
+
+fn leave_and_return(tab: BrowserTab, exit: Exit) -> BrowserTab {
+  address = tab.address()
+  match exit {
+    :reload => tab.reload()
+    :back => tab.back()
+    :close => tab.close()
+    :link => tab.click("Next")
+  }
+
+  open_tab(address)
+}
+
+// A number is left out, since "1" on the way to "12" mustn't shorten the file.
+test "words that are typed in any step are kept, however the customer leaves" {
+  field = css("input:not([inputmode=numeric], [type=checkbox], [type=file])")
+  exit = each(Exit.all)
+  var tab = open_new(4), fields_tried = 0
+  for step in Step.all {
+    go_to(tab, step.label)
+    if tab.count(field) == 0 { continue }
+    tab.type(field, "夜行 Cats ")
+    tab = leave_and_return(tab, exit)
+    expect tab.value(field) == "夜行 Cats "
+    fields_tried += 1
+  }
+
+  expect fields_tried > 0
+}
