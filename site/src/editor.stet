@@ -49,7 +49,7 @@ pub view Editor(id: Int, step: Step) {
         <span class="step-name">{item.label}</span>
       }
     </tabs.Tabs>
-    <main class="screen">
+    <main class="screen" on.focusin={order.end_typing()}>
       <tabs.Panel id="steps" class="step">
         <h1>{step.heading}</h1>
         <StepBody step={step} document={document} on.change={order.change(id, value)}/>

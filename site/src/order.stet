@@ -8,8 +8,11 @@ import ./rules/document { Change, Document }
 import ./rules/price { total_yen }
 
 // After another tab has changed the order, Undo would erase that tab's work.
-live store = storage.slot("order", Basket(), on.outside_change: @history.clear())
+live store = storage.slot("order", Basket(), on.outside_change: forget_steps())
 var history = undo.History<Basket>.new(max_steps: 200)
+
+// The document whose title is being typed. Each key is saved, but together they're one step.
+var being_titled: Int? = none
 
 pub live documents = @store.value.documents
 pub live yen = total_yen(@documents)
@@ -23,7 +26,11 @@ pub fn add(document: Document) -> Int {
   @documents[@documents.size - 1].id
 }
 
-pub fn change(id: Int, wanted: Change) { save(saved => saved.apply(id, wanted)) }
+pub fn change(id: Int, wanted: Change) {
+  save(saved => saved.apply(id, wanted), titles: if wanted is :rename(_) { id } else { none })
+}
+
+pub fn end_typing() { @being_titled = none }
 
 pub fn remove(id: Int) { save(saved => saved.remove(id)) }
 
@@ -41,7 +48,7 @@ pub fn go_forward() {
 
 // Makes a change as one step. A frozen tab doesn't hear of another's save, so here and in `restore`
 // what's saved may be newer than what's shown.
-fn save(make_change: pure fn(edit Basket)) {
+fn save(make_change: pure fn(edit Basket), titles: Int? = none) {
   shown = copy @store.value
   before = @store.change(saved => {
     found = copy saved
@@ -49,14 +56,22 @@ fn save(make_change: pure fn(edit Basket)) {
     found
   })
 
-  if before != shown { @history.clear() }
-  if before != @store.value { @history.record(before) }
+  if before != shown { forget_steps() }
+  if before == @store.value { return }
+  if titles is none or titles != @being_titled { @history.record(before) }
+  @being_titled = titles
 }
 
 fn restore(version: Basket) {
+  end_typing()
   shown = copy @store.value
   if not @store.change(saved => saved.restore(version, shown)) {
-    @history.clear()
+    forget_steps()
     toasts.show("The order was changed in another tab, so this is how it stands now.")
   }
+}
+
+fn forget_steps() {
+  @history.clear()
+  end_typing()
 }

@@ -19,7 +19,7 @@ pub view PagesStep(document: Document, on.change: Change) {
         maxlength="60"
         placeholder="Untitled"
         value={document.name}
-        on.change={on.change(:rename(value))}
+        on.input={on.change(:rename(value))}
       />
     </label>
     <div class="field">

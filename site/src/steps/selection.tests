@@ -27,6 +27,21 @@ test "a title that's typed just before a reload is kept" {
   expect tab.value("Title") == "Moth Club"
 }
 
+test "each visit to the title is one step to undo" {
+  tab = open_new(4)
+  tab.type("Title", "Moth Club")
+  tab.focus("Enter a range")
+  tab.type("Title", "Owl Club")
+  var titles = List<Text>()
+  for button in ["Undo", "Undo", "Redo"] {
+    tab.click(button)
+    titles.push(tab.value("Title"))
+  }
+
+  expect titles == ["Moth Club", "", "Moth Club"]
+  expect tab.value("Pages in the file") == "4"
+}
+
 test "Undo brings back the marks on pages that a shorter file had dropped" {
   tab = open_new(8)
   tab.click("Print page 7")
