@@ -34,6 +34,17 @@ test "a new step starts at its top" {
   expect tab.bounding_box(css("h1")).y > 0.0
 }
 
+test "Tab scrolls a blank's button out from behind the bottom bar" {
+  tab = open_new(24)
+  go_to(tab, "Blanks")
+  tab.focus("Add a blank before page 1")
+  for number in 2..=24 {
+    tab.press("tab")
+    button = tab.bounding_box("Add a blank before page {number}")
+    expect not button.overlaps(tab.bounding_box(css(".bottom")))
+  }
+}
+
 test "the longest file is laid out in full" {
   tab = open_new(120)
   expect tab.is_disabled("Pages in the file: more")
