@@ -45,6 +45,22 @@ test "Tab scrolls a blank's button out from behind the bottom bar" {
   }
 }
 
+test "Tab reaches the end of every step, and no control is under the bar when it has the focus" {
+  set_time_limit(120s)
+  (width, height) = each((1280, 800), (700, 500), (360, 640))
+  tab = open_new(14)
+  tab.resize(width, height)
+  for step in Step.all {
+    tab.visit("/?document=1&step={step.name}")
+    tab.focus(css("[role=tabpanel]"))
+    tab.press("tab")
+    while not tab.is_focused("Back") {
+      expect not tab.bounding_box(css(":focus")).overlaps(tab.bounding_box(css(".bottom")))
+      tab.press("tab")
+    }
+  }
+}
+
 test "the longest file is laid out in full" {
   tab = open_new(120)
   expect tab.is_disabled("Pages in the file: more")
