@@ -112,7 +112,8 @@ button.icon {
   font-size: 1.1rem;
 }
 
-/* Toasts stay clear of the Next button. */
+/* Toasts, and a control that's tabbed to, stay clear of the bar that has the Next button. */
+html { scroll-padding-bottom: 9rem }
 .toasts { --toasts-inset: auto 1rem 9rem auto }
 
 @media (width < 34rem) {
