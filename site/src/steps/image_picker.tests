@@ -44,3 +44,14 @@ test "an image is gray until its page is in color, and one that's damaged is nam
   tab.click("Page 1 in color")
   expect tab.count(css(".tile .mono img")) == 0 and tab.count(css(".tile img")) == 1
 }
+
+test "a damaged image shows once it's been mended and dropped again" {
+  tab = open_new(8)
+  tab.add_file("1.png", "image/png", "damaged".bytes)
+  tab.drop_files(css(".images"), ["1.png"])
+  expect becomes_true(5s, () => tab.is_visible("Can't show 1.png"))
+  add_image(tab, "1.png")
+  tab.drop_files(css(".images"), ["1.png"])
+  expect becomes_true(5s, () => tab.is_visible(css(".tile img")))
+  expect not tab.is_visible("Can't show 1.png")
+}
