@@ -55,3 +55,16 @@ test "a damaged image shows once it's been mended and dropped again" {
   expect becomes_true(5s, () => tab.is_visible(css(".tile img")))
   expect not tab.is_visible("Can't show 1.png")
 }
+
+test "each page shows its latest image, whatever was dropped before" {
+  tab = open_new(8)
+  first_name = each("a.png", "b.png")
+  for (name, is_sound) in [(first_name, each(true, false)), ("b.png", each(true, false))] {
+    if is_sound { add_image(tab, name) } else { tab.add_file(name, "image/png", "damaged".bytes) }
+    tab.drop_files(css(".images"), [name])
+    complaints: List<Text> = if is_sound { [] } else { ["Can't show {name}"] }
+    expect becomes_true(5s, () => {
+      tab.texts(css(".tile .title")) == complaints and tab.is_visible(css(".tile img")) == is_sound
+    })
+  }
+}
