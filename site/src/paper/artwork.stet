@@ -1,9 +1,11 @@
 // The customer's own images of their pages. They're only for looking at, and last until a reload.
 import locale
+import page { uuid }
 
 pub const content_types: List<Text> = ["image/png", "image/jpeg", "image/webp", "image/gif"]
 
-pub data Image { name: Text, file: File }
+// A file that's chosen again gets a new id, since it may have been changed.
+pub data Image { id: Text, name: Text, file: File }
 
 // Each document's images, by its id, with page 1 first.
 var images = Map<Int, List<Image>>()
@@ -17,7 +19,7 @@ pub fn image_of(document_id: Int, page: Int) -> Image? {
 pub fn in_page_order(files: [File]) -> List<Image> {
   var named = files
     .filter(file => content_types.has(Files.content_type(file)))
-    .map(file => Image { name: Files.name(file), file })
+    .map(file => Image { id: uuid(), name: Files.name(file), file })
   locale.sort_by(edit named, image => image.name)
   named
 }
