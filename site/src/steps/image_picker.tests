@@ -68,3 +68,12 @@ test "each page shows its latest image, whatever was dropped before" {
     })
   }
 }
+
+test "a file that's passed over is named, and each page says which image it has" {
+  tab = open_new(3)
+  for name in ["p1.png", "p3.png"] { add_image(tab, name) }
+  tab.add_file("p2.tif", "image/tiff", "II*".bytes)
+  tab.drop_files(css(".images"), ["p1.png", "p2.tif", "p3.png"])
+  expect tab.screen().contains("Left out 1 file that isn't PNG, JPEG, WebP or GIF: p2.tif.")
+  expect tab.texts(css(".tile .file-name")) == ["p1.png", "p3.png"]
+}
