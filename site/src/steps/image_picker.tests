@@ -77,3 +77,18 @@ test "a file that's passed over is named, and each page says which image it has"
   expect tab.screen().contains("Left out 1 file that isn't PNG, JPEG, WebP or GIF: p2.tif.")
   expect tab.texts(css(".tile .file-name")) == ["p1.png", "p3.png"]
 }
+
+test "every file that's dropped is named on a page, or else in the warning" {
+  tab = open_new(8)
+  var usable: List<Text> = ["0.png"], others = List<Text>()
+  add_image(tab, "0.png")
+  for i, kind in ["image/heic", "image/jpeg", "application/pdf", "image/webp", "", "image/gif"] {
+    name = "page {i}"
+    tab.add_file(name, kind, codec.from_base64(red_pixel) else panic("it's base64"))
+    if i % 2 == 1 { usable.push(name) } else { others.push(name) }
+  }
+
+  tab.drop_files(css(".images"), others + usable)
+  expect tab.texts(css(".tile .file-name")) == usable
+  expect tab.screen().contains("GIF: {others.join(", ")}.")
+}
