@@ -15,11 +15,11 @@ pub fn image_of(document_id: Int, page: Int) -> Image? {
   pages.get(page - 1)
 }
 
+pub fn is_image(file: File) -> Bool { content_types.has(Files.content_type(file)) }
+
 // Returns the images among these files in the order of their names, where "p2" is before "p10".
 pub fn in_page_order(files: [File]) -> List<Image> {
-  var named = files
-    .filter(file => content_types.has(Files.content_type(file)))
-    .map(file => Image { id: uuid(), name: Files.name(file), file })
+  var named = files.filter(is_image).map(file => Image { id: uuid(), name: Files.name(file), file })
   locale.sort_by(edit named, image => image.name)
   named
 }

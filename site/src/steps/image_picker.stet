@@ -5,6 +5,22 @@ import widgets/toasts
 import ../paper/artwork
 import ../rules/pages { PageNumber, max_pages }
 
+// A folder may have hundreds of other files.
+const names_shown = 5
+
+// One of these may have been a page, and then all that follow it have moved up.
+fn warn_of(left_out: [Text]) {
+  if left_out.is_empty() { return }
+  files = left_out.size.with_noun("file that isn't", "files that aren't")
+  names = left_out.first_items(names_shown).join(", ")
+  rest = if left_out.size > names_shown { " and others" } else { "" }
+  toasts.show(
+    "Left out {files} PNG, JPEG, WebP or GIF: {names}{rest}.",
+    kind: :warning,
+    duration: 15s,
+  )
+}
+
 pub view ImagePicker(document_id: Int, on.count: PageNumber) {
   fn use(files: [File]) {
     images = artwork.in_page_order(files)
@@ -21,6 +37,8 @@ pub view ImagePicker(document_id: Int, on.count: PageNumber) {
     toasts.show(
       "Showing {count.with_noun("image", "images")} in the order of their names. They stay on this device, until you reload."
     )
+
+    warn_of(files.filter(file => not artwork.is_image(file)).map(file => Files.name(file)))
   }
 
   <uploads.DropZone class="images" on.files={use(value)}>

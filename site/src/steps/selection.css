@@ -19,6 +19,20 @@
   scale: 0.88;
 }
 
+/* A long name makes its own tile taller, and no other. */
+.tiles { align-items: start }
+
+.file-name {
+  display: block;
+  padding: 0.2rem 0.3rem;
+  font-size: 0.72rem;
+  font-weight: 400;
+  text-align: center;
+  white-space: normal;
+  overflow-wrap: anywhere;
+  direction: ltr;
+}
+
 .tick {
   position: absolute;
   top: -0.5rem;

@@ -1,5 +1,6 @@
 // The step that says how long the file is, and which of its pages to print.
 import icons { Icon }
+import ../paper/artwork
 import ../paper/face { PageFace }
 import ../rules/document { Change, Document }
 import ../rules/listing
@@ -64,6 +65,9 @@ pub view PagesStep(document: Document, on.change: Change) {
         on.click={on.change(:set_selected(page.number, not page.is_selected))}
       >
         <PageFace page={page} document={document}/>
+        if artwork.image_of(document.id, page.number) is some(image) {
+          <span class="file-name">{image.name}</span>
+        }
         if page.is_selected { <span class="tick"><Icon name={icons.check}/></span> }
       </button>
     }
