@@ -21,6 +21,12 @@ test "circled or raised numbers never run together into another page's number" {
   expect parse(each("①②", "1②", "①２", "1²"), 20) fails Mistake.unreadable(_)
 }
 
+// The first two are a Japanese keyboard's own hyphen and dash. The last sign is a two and a comma.
+test "a Japanese hyphen or dash makes a range, and a sign's digit joins no other" {
+  expect parse(each("1\u{2010}3", "1\u{2015}3"), 20) == [1, 2, 3]
+  expect parse("1\u{1f103}", 20) fails Mistake.unreadable(_)
+}
+
 test "what's written reads back" (chosen: List<PageNumber>) {
   var numbers = chosen.sorted()
   numbers.dedup()
