@@ -45,16 +45,44 @@ fn full_width(number: PageNumber) -> Text {
   digits
 }
 
+// All five in the Japanese character set, JIS X 0208, as either Windows or a Mac gives them, and
+// then the plain and half-width ones.
+const dashes: List<Text> = [
+  "ー",
+  "\u{2015}",
+  "—",
+  "\u{2010}",
+  "〜",
+  "～",
+  "−",
+  "－",
+  "-",
+  "–",
+  "~",
+  "ｰ",
+]
+
 // The claims on `parse` begin after `respell`, so this covers what they leave out.
 test "a range is read alike from any keyboard" (a: PageNumber, b: PageNumber, single: PageNumber) {
   (from, to) = (min(a, b), max(a, b))
   all_pages = List<PageNumber>.filled_by(120, i => i + 1)
   expected = all_pages.filter(number => from <= number <= to or number == single)
-  for dash in ["-", "－", "–", "—", "−", "ー", "ｰ", "〜", "～", "~"] {
+  for dash in dashes {
     for comma in [",", ", ", "，", "、", "､", "、　"] {
       expect parse("{from}{dash}{to}{comma}{single}", 120) == expected
       expect parse("{full_width(single)}{comma}{full_width(from)}{dash}{full_width(to)}", 120)
         == expected
+    }
+  }
+}
+
+test "no sign but a digit turns the page number beside it into another" {
+  set_time_limit(120s)
+  for code in 0..0x20000 {
+    if 0xd800 <= code <= 0xdfff or Char(code) is '0'..='9' | '０'..='９' { continue }
+    for text in ["1{Char(code)}", "{Char(code)}1"] {
+      numbers = parse(text, 120) catch _ { continue }
+      expect numbers.has(1)
     }
   }
 }
