@@ -40,7 +40,9 @@ fn respell(text: Str) -> Text {
   for letter in text.chars { plain.add(respell_letter(letter)) }
 
   plain = plain.replace("、", ",")
-  for dash in ["–", "—", "−", "ー", "〜", "~"] { plain = plain.replace(dash, "-") }
+  for dash in ["\u{2010}", "–", "—", "\u{2015}", "−", "ー", "〜", "~"] {
+    plain = plain.replace(dash, "-")
+  }
 
   plain
 }
@@ -49,7 +51,7 @@ fn respell(text: Str) -> Text {
 fn respell_letter(letter: Char) -> Text {
   plain = unicode.nfkc("{letter}")
   is_digit = letter is '0'..='9' | '０'..='９'
-  if not is_digit and plain.parse_digits(10) is not none { " {plain} " } else { plain }
+  if not is_digit and plain.bytes.any(byte => byte.is_digit()) { " {plain} " } else { plain }
 }
 
 fn parse_parts(plain: Str, page_count: PageNumber) -> List<(Int, Int)> {
