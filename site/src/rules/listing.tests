@@ -16,3 +16,10 @@ test "a color page that's left out isn't listed" {
   expect in_color(booklet(5, [:set_all_color(true), :set_selected(3, false)])) == "1-2, 4-5"
   expect in_color(booklet(5)) == ""
 }
+
+test "pages are written as one range for each unbroken run" (is_chosen: List<Bool>) {
+  all_pages = List<PageNumber>.filled_by(min(is_chosen.size, 120), i => i + 1)
+  numbers = all_pages.filter(number => is_chosen[number - 1])
+  run_count = numbers.count(number => not numbers.any(other => other + 1 == number))
+  expect write(numbers).split(',').list().count(part => not part.is_empty()) == run_count
+}
