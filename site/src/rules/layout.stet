@@ -74,6 +74,19 @@ pub proof fn no_page_is_repeated(document: Document, page: Page, earlier: Int, l
   }
 }
 
+pub proof fn only_selected_pages_are_placed(document: Document, at: Int) {
+  spec slots = lay_out(document)
+
+  require 0 <= at < slots.size
+
+  claim if slots[at] is :page(page) {
+    page.is_selected and document.pages.all.get(page.number - 1) == page
+  }
+
+  place_among_pages(slots, at)
+  prove if slots[at] is :page(page) { document.pages.selected().has(page) }
+}
+
 proof fn place_among_pages(slots: [Slot], at: Int) {
   require 0 <= at < slots.size
   claim if slots[at] is :page(page) { pages_in(slots).get(pages_in(slots[..at]).size) == page }

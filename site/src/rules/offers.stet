@@ -12,10 +12,18 @@ pub fn offers(document: Document) -> List<Offer> {
   claim every offer in result { is_honest(offer, document) }
   claim every offer in result { keeps_contents(document, document.after(offer.change)) }
   claim every offer in result { offer.joins.size > 0 or offer.extra_yen < 0 }
+  claim if would_help(document, :join_pictures) {
+    result.any(offer => offer.change == :join_pictures)
+  }
 
   (split_now, yen_now) = (split_pages(document), bill(document).yen)
   var found = List<Offer>()
-  for change in proposals(document) {
+  changes = proposals(document)
+  for at, change in changes {
+    invariant if changes[..at].has(:join_pictures) and would_help(document, :join_pictures) {
+      found.any(offer => offer.change == :join_pictures)
+    }
+
     // These keep the search short, since an offer that's been found isn't looked at again.
     invariant every earlier in found { is_honest(earlier, document) }
     invariant every earlier in found { keeps_contents(document, document.after(earlier.change)) }
@@ -48,7 +56,16 @@ spec fn is_honest(offer: Offer, document: Document) -> Bool {
   }
 }
 
-spec fn is_split(document: Document, first: Int) -> Bool {
+// The change joins a picture, and splits none.
+pub spec fn would_help(document: Document, change: Change) -> Bool {
+  changed = document.after(change)
+  (any first: PageNumber { is_split(document, first) and not is_split(changed, first) })
+    and every first: PageNumber {
+      if is_split(changed, first) { is_split(document, first) }
+    }
+}
+
+pub spec fn is_split(document: Document, first: Int) -> Bool {
   opaque
 
   splits(document).any(split => split.first == first)
@@ -77,6 +94,8 @@ fn proposals(document: Document) -> List<Change> {
   claim every change in result {
     change is :set_blanks_before(_, _) | :set_back_cover(_) | :join_pictures
   }
+
+  claim result.has(:join_pictures)
 
   var changes = List<Change>()
   for at, page in document.pages.selected() {

@@ -57,7 +57,10 @@ spec fn is_picture(slots: [Slot], first: Int) -> Bool {
 pub fn splits(document: Document) -> List<Split> {
   spec all = document.pages.all
   claim every split in result { not is_seen_whole(document, split.first) }
-  claim every split in result { all[split.first - 1].half == :first }
+  claim every split in result {
+    split.first < all.size and all[split.first - 1].half == :first
+  }
+
   claim every i in 1..all.size {
     if all[i].half == :second and (all[i - 1].is_selected or all[i].is_selected) {
       is_seen_whole(document, i) or result.any(split => split.first == i)
