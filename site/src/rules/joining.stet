@@ -64,8 +64,6 @@ pub proof fn joining_is_offered(document: Document, i: Int) {
 
   every_picture_is_joined(document, i)
   when_split(document, i + 1)
-  when_split(joined, i + 1)
-  prove would_help(document, :join_pictures)
 }
 
 proof fn joining_splits_nothing(document: Document, first: PageNumber) {
@@ -76,9 +74,6 @@ proof fn joining_splits_nothing(document: Document, first: PageNumber) {
 
   claim if is_split(joined, first) { is_split(document, first) }
 
-  when_split(document, first)
-  when_split(joined, first)
-  prove is_realigned(document.pages.all, joined.pages.all)
   if begins_whole_picture(document.pages.all, first - 1) {
     every_picture_is_joined(document, first - 1)
   } else if is_split(joined, first) {
@@ -96,8 +91,6 @@ proof fn when_split(document: Document, first: PageNumber) {
       and all[first - 1].half == :first
       and (all[first - 1].is_selected or all[first].is_selected)
       and not is_seen_whole(document, first))
-
-  prove is_split(document, first) == splits(document).any(split => split.first == first)
 }
 
 proof fn half_a_picture_is_not_whole(document: Document, first: PageNumber) {

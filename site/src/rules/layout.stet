@@ -84,7 +84,6 @@ pub proof fn only_selected_pages_are_placed(document: Document, at: Int) {
   }
 
   place_among_pages(slots, at)
-  prove if slots[at] is :page(page) { document.pages.selected().has(page) }
 }
 
 proof fn place_among_pages(slots: [Slot], at: Int) {
