@@ -27,7 +27,7 @@ pub fn add(document: Document) -> Int {
 }
 
 pub fn change(id: Int, wanted: Change) {
-  save(saved => saved.apply(id, wanted), titles: if wanted is :rename(_) { id } else { none })
+  save(saved => saved.apply(id, wanted), titled_id: if wanted is :rename(_) { id } else { none })
 }
 
 pub fn end_typing() { @being_titled = none }
@@ -48,7 +48,7 @@ pub fn go_forward() {
 
 // Makes a change as one step. A frozen tab doesn't hear of another's save, so here and in `restore`
 // what's saved may be newer than what's shown.
-fn save(make_change: pure fn(edit Basket), titles: Int? = none) {
+fn save(make_change: pure fn(edit Basket), titled_id: Int? = none) {
   shown = copy @store.value
   before = @store.change(saved => {
     found = copy saved
@@ -58,8 +58,8 @@ fn save(make_change: pure fn(edit Basket), titles: Int? = none) {
 
   if before != shown { forget_steps() }
   if before == @store.value { return }
-  if titles is none or titles != @being_titled { @history.record(before) }
-  @being_titled = titles
+  if titled_id is none or titled_id != @being_titled { @history.record(before) }
+  @being_titled = titled_id
 }
 
 fn restore(version: Basket) {

@@ -207,3 +207,15 @@ test "Undo and Redo retrace just what this tab has saved since another last did"
     }
   }
 }
+
+test "on a full device the customer is warned, and can still change the order and undo" {
+  tab = open_sample()
+  tab.set_storage_full(true)
+  choose(tab, "A3 paper")
+  tab.click(css(".basket"))
+  add_titled(tab, "Second")
+  expect tab.screen().contains("couldn't be saved")
+  expect tab.texts(css(".cost")) == ["¥2,050", "¥40"]
+  for _ in 0..3 { tab.click("Undo") }
+  expect tab.texts(css(".cost")) == ["¥1,300"]
+}
