@@ -1,24 +1,13 @@
 // No claim reaches what a view draws, so these read whole books back from the screen.
-import json { Json }
 import test_tabs { BrowserTab, css, open_tab }
 import ./rules/pages { BlankCount }
 import ./rules/paper { Folding, Paper, Spine }
-import ./visits { choose, go_to, meter, open_new }
+import ./visits { choose, go_to, meter, open_new, open_stored }
 
 with test_tabs
 
 data Marks { is_left_out: Bool, is_color: Bool, blanks: BlankCount }
 type FileMarks = List<Marks> where 1 <= it.size <= 9
-
-data Stored { documents: List<Document>, next_id: Int }
-Stored is Json
-
-fn open_stored(document: Document) -> BrowserTab {
-  tab = open_tab("/?document=1")
-  tab.store(:local, "order", json.encode(Stored { documents: [document], next_id: 2 }))
-  tab.reload()
-  tab
-}
 
 // The book by README.md's rules, as each of its pages is labeled on the screen.
 fn expected_book(file: [Marks], folding: Folding, has_back_cover: Bool) -> List<Text> {

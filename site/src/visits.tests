@@ -1,5 +1,8 @@
 // Helpers for the page tests.
+import json
 import test_tabs { BrowserTab, css, open_tab }
+import ./rules/basket { Basket }
+import ./rules/document { Document }
 
 // Opens the sample at its first step.
 pub fn open_sample() -> BrowserTab {
@@ -21,6 +24,16 @@ pub fn open_new(page_count: Int) -> BrowserTab {
   tab.click("Start a document")
   go_to(tab, "Pages")
   enter(tab, "Pages in the file", "{page_count}")
+  tab
+}
+
+// Opens a saved order's only document at its first step.
+pub fn open_stored(document: Document) -> BrowserTab {
+  var saved = Basket()
+  saved.add(document)
+  tab = open_tab("/?document=1")
+  tab.store(:local, "order", json.encode(saved))
+  tab.reload()
   tab
 }
 
