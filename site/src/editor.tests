@@ -1,13 +1,10 @@
 // No claim reaches what a view draws, so these read whole books back from the screen.
 import test_tabs { BrowserTab, css, open_tab }
-import ./rules/pages { BlankCount }
+import ./rules/examples { FileMarks, Marks, marked_booklet }
 import ./rules/paper { Folding, Paper, Spine }
 import ./visits { choose, go_to, meter, open_new, open_stored }
 
 with test_tabs
-
-data Marks { is_left_out: Bool, is_color: Bool, blanks: BlankCount }
-type FileMarks = List<Marks> where 1 <= it.size <= 9
 
 // The book by README.md's rules, as each of its pages is labeled on the screen.
 fn expected_book(file: [Marks], folding: Folding, has_back_cover: Bool) -> List<Text> {
@@ -50,22 +47,7 @@ test "the openings, the sheets, their prices and the review all show the same bo
   has_back_cover: Bool,
 ) {
   set_time_limit(120s)
-  var document = Document {
-    id: 1,
-    pages: Pages(file.size),
-    folding,
-    spine,
-    paper,
-    has_back_cover,
-    copies: 3,
-  }
-
-  for i, marks in file {
-    document.apply(:set_selected(i + 1, not marks.is_left_out))
-    document.apply(:set_color(i + 1, marks.is_color))
-    document.apply(:set_blanks_before(i + 1, marks.blanks))
-  }
-
+  document = Document { ..marked_booklet(file), folding, spine, paper, has_back_cover, copies: 3 }
   book = expected_book(file, folding, has_back_cover)
   tab = open_stored(document)
   go_to(tab, "Blanks")

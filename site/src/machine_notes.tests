@@ -1,6 +1,7 @@
 import test_tabs { BrowserTab, css }
 import ./rules/document { Change }
-import ./rules/examples { booklet }
+import ./rules/examples { FileMarks, booklet, marked_booklet }
+import ./rules/paper { Folding }
 import ./visits { open_stored, order_sample }
 
 with test_tabs
@@ -60,4 +61,42 @@ test "the new file can be longer than any that's described" {
     "In color: 119-120",
     "In color in the new file: 120, 124",
   ]
+}
+
+// Reads a line of the slip as the customer would, with none for a blank.
+fn follow(line: Str) -> List<Int?> {
+  var pages = List<Int?>()
+  if line == "None" { return pages }
+  for part in line.split_text(", ") {
+    if part.contains("blank") {
+      pages.grow_by(part.cut(' ').0.to_int() else 1, none)
+      continue
+    }
+
+    ends = part.split('-').list().map(end => end.to_int() else panic("{part} isn't a range"))
+    for number in ends[0]..=ends[ends.size - 1] { pages.push(number) }
+  }
+
+  pages
+}
+
+test "whoever follows the slip prints just their color pages in color" (
+  file: FileMarks,
+  folding: Folding,
+  has_back_cover: Bool,
+) {
+  set_time_limit(120s)
+  if file.all(marks => marks.is_left_out) { return }
+  tab = open_stored(Document { ..marked_booklet(file), folding, has_back_cover })
+  tab.visit("/")
+
+  lines = tab.texts(css(".notes dd"))
+  (new_file, in_color) = (follow(lines[0]), follow(lines[lines.size - 2]))
+  var wanted = List<Int?>()
+  for i, page in new_file {
+    if page is some(number) and file[number - 1].is_color { wanted.push(i + 1) }
+  }
+
+  expect in_color == wanted
+  expect lines.size == if follow(lines[1]) == wanted { 3 } else { 4 }
 }

@@ -1,12 +1,27 @@
 // Helpers for the tests of the rules.
 import ./document { Change, Document }
 import ./layout { Slot }
-import ./pages { PageNumber, Pages }
+import ./pages { BlankCount, PageNumber, Pages }
 
 // A B4 booklet with its spine on the right, after these changes.
 pub fn booklet(page_count: PageNumber, changes: [Change] = []) -> Document {
   var document = Document { id: 1, pages: Pages(page_count) }
   for change in changes { document.apply(change) }
+
+  document
+}
+
+pub data Marks { is_left_out: Bool, is_color: Bool, blanks: BlankCount }
+pub type FileMarks = List<Marks> where 1 <= it.size <= 9
+
+// A booklet that has a page for each of these.
+pub fn marked_booklet(file: FileMarks) -> Document {
+  var document = booklet(file.size)
+  for i, marks in file {
+    document.apply(:set_selected(i + 1, not marks.is_left_out))
+    document.apply(:set_color(i + 1, marks.is_color))
+    document.apply(:set_blanks_before(i + 1, marks.blanks))
+  }
 
   document
 }
