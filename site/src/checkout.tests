@@ -5,7 +5,8 @@ with test_tabs
 
 test "the order lists each document's blanks, and warns of a split until it's mended" {
   tab = order_sample()
-  expect tab.texts(css(".notes dd")) == ["1-9, 2 blanks, 10", "1-3, 5-6, 10", "Spine on the right"]
+  expect tab.texts(css(".notes dd"))
+    == ["1-9, 2 blanks, 10", "1-3, 5-6, 10", "1-3, 5-6, 12", "Spine on the right"]
   expect tab.texts(css(".notice p")) == ["Pages 5–6 are split by a page turn."]
   tab.click("Mend Night Train Cats")
   tab.click("Add a blank before page 5")

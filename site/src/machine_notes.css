@@ -1,6 +1,6 @@
 .notes {
   display: grid;
-  grid-template-columns: auto 1fr;
+  grid-template-columns: fit-content(40%) 1fr;
   gap: 0.15rem 1rem;
   margin: 0;
   font-size: 0.92rem;

@@ -8,6 +8,7 @@ import ./words { explain_split }
 
 pub view MachineNotes(document: Document) {
   live in_color = listing.in_color(document)
+  live in_new_file = listing.in_color_in_new_file(document)
   live found = splits(document)
 
   if document.pages.selected().is_empty() {
@@ -19,6 +20,9 @@ pub view MachineNotes(document: Document) {
       <dd>
         if @in_color.is_empty() { "None" } else { "{@in_color}" }
       </dd>
+      if @in_new_file != @in_color {
+        <dt>"In color in the new file"</dt><dd>{@in_new_file}</dd>
+      }
       <dt>"Opening"</dt><dd>{document.spine.label}</dd>
     </dl>
   }

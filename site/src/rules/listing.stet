@@ -1,12 +1,14 @@
 // Writes lists of pages, such as "1-4, blank, 7, 2 blanks". People edit their own file from these.
 import ./document { Document }
 import ./folded { as_read }
-import ./layout { Slot, lay_out }
+import ./layout { Slot, lay_out, only_selected_pages_are_placed }
 import ./notation { as_followed, blank_pages, is_spaces, numbered_pages, pages_of, range_in }
-import ./pages { PageNumber }
+import ./pages { Page, PageNumber }
 import ./sheets { impose }
 
-data Span { from: PageNumber, to: PageNumber } where from <= to
+// With its blanks, the new file can have more pages than a PageNumber allows.
+type Number = Int where it >= 1
+data Span { from: Number, to: Number } where from <= to
 type Count = Int where it >= 1
 type Run = pages(Span) | blanks(Count)
 
@@ -29,6 +31,31 @@ pub fn in_color(document: Document) -> Text {
   write(document.pages.selected().filter(page => page.is_color).map(page => page.number))
 }
 
+// The same pages, as they're numbered in the file that comes of following the page order.
+pub fn in_color_in_new_file(document: Document) -> Text {
+  claim as_followed(result) == color_places(as_followed(page_order(document)), document.pages.all)
+
+  slots = lay_out(document)
+  spec new_file = slots.map(label)
+  var numbers = List<Number?>()
+  for at, slot in slots {
+    invariant numbers == color_places(new_file[..at], document.pages.all)
+
+    proof only_selected_pages_are_placed(document, at)
+    if slot is :page(page) and page.is_color { numbers.push(at + 1) }
+  }
+
+  write_out(numbers)
+}
+
+// Where the color pages are, counting from 1, in a file that's made of these pages and blanks.
+spec fn color_places(new_file: [Int?], pages: [Page]) -> [Int?] {
+  last = new_file.last() else return []
+  earlier = color_places(new_file[..new_file.size - 1], pages)
+  is_color = last is some(number) and pages.get(number - 1)?.is_color == true
+  if is_color { earlier + [some(new_file.size)] } else { earlier }
+}
+
 // Writes ascending page numbers as the fewest ranges.
 pub fn write(numbers: [PageNumber]) -> Text {
   claim as_followed(result) == numbers.map(number => some(Int(number)))
@@ -37,7 +64,7 @@ pub fn write(numbers: [PageNumber]) -> Text {
 }
 
 // A blank is none.
-fn write_out(entries: [PageNumber?]) -> Text {
+fn write_out(entries: [Number?]) -> Text {
   claim as_followed(result) == entries
 
   all = runs(entries)
@@ -53,7 +80,7 @@ fn write_out(entries: [PageNumber?]) -> Text {
   line
 }
 
-fn runs(entries: [PageNumber?]) -> List<Run> {
+fn runs(entries: [Number?]) -> List<Run> {
   claim result.flat_map(entries_of) == entries
 
   var all = List<Run>()
@@ -71,18 +98,18 @@ fn runs(entries: [PageNumber?]) -> List<Run> {
   all
 }
 
-fn run_of(entry: PageNumber?) -> Run {
+fn run_of(entry: Number?) -> Run {
   claim entries_of(result) == [entry]
 
   if entry is some(number) { :pages(Span { from: number, to: number }) } else { :blanks(1) }
 }
 
 // Returns none if the entry doesn't carry on from the run.
-fn extended(run: Run, entry: PageNumber?) -> Run? {
+fn extended(run: Run, entry: Number?) -> Run? {
   claim if result is some(longer) { entries_of(longer) == entries_of(run) + [entry] }
 
   match (run, entry) {
-    (:pages(span), some(number)) if number == span.to + 1 => Run.pages(Span { ..span, to: number })
+    (:pages(span), some(number)) if number - 1 == span.to => Run.pages(Span { ..span, to: number })
     (:blanks(count), none) => Run.blanks(count + 1)
     else => none
   }
@@ -122,7 +149,7 @@ proof fn reads_on(line: [u8], words: [u8]) {
   prove (" " + words).trim() == words.trim()
 }
 
-proof fn span_reads_back(from: PageNumber, to: PageNumber) {
+proof fn span_reads_back(from: Number, to: Number) {
   require from <= to
   claim pages_of("{from}".trim()) == numbered_pages(from, from)
   claim pages_of("{from}-{to}".trim()) == numbered_pages(from, to)
