@@ -1,6 +1,6 @@
 import codec
-import test_tabs { BrowserTab, becomes_true, css }
-import ../visits { go_to, open_new }
+import test_tabs { BrowserTab, becomes_true, css, role }
+import ../visits { go_to, open_new, open_sample }
 
 with test_tabs
 
@@ -9,6 +9,55 @@ const red_pixel =
 
 fn add_image(tab: BrowserTab, name: Str) {
   tab.add_file(name, "image/png", codec.from_base64(red_pixel) else panic("it's base64"))
+}
+
+// Drops p1.png, p2.png and so on.
+fn drop_images(tab: BrowserTab, count: Int) {
+  names = List.filled_by(count, i => "p{i + 1}.png")
+  for name in names { add_image(tab, name) }
+  tab.drop_files(css(".images"), names)
+}
+
+fn drop_cover_on_sample() -> BrowserTab {
+  tab = open_sample()
+  go_to(tab, "Pages")
+  add_image(tab, "cover.png")
+  tab.drop_files(css(".images"), ["cover.png"])
+  tab
+}
+
+fn length_and_total(tab: BrowserTab) -> List<Text> {
+  [tab.value("Pages in the file")] + tab.texts(css(".basket"))
+}
+
+test "a cover by itself leaves the rest of the zine, if its length is kept" {
+  tab = drop_cover_on_sample()
+  expect length_and_total(tab) == ["10", "Order ¥1,300"]
+  expect tab.has_text(css("dialog"), "You chose 1 image, and the file has 10 pages.")
+  if each(true, false) { tab.click("Keep 10 pages") } else { tab.press("escape") }
+  expect length_and_total(tab) == ["10", "Order ¥1,300"]
+  expect tab.texts(css(".tile:first-child .file-name")) == ["cover.png"]
+  expect tab.count(css(".tile svg.art")) == 9
+  tab.reload()
+  expect length_and_total(tab) == ["10", "Order ¥1,300"]
+}
+
+test "shortening the file to its images is one step to undo" {
+  tab = drop_cover_on_sample()
+  tab.click("Shorten to 1 page")
+  expect length_and_total(tab) == ["1", "Order ¥300"]
+  expect tab.texts(css(".tile .file-name")) == ["cover.png"]
+  tab.click("Undo")
+  expect length_and_total(tab) == ["10", "Order ¥1,300"]
+}
+
+test "nothing is asked when there's an image for every page" {
+  count = each(10, 12)
+  tab = open_sample()
+  go_to(tab, "Pages")
+  drop_images(tab, count)
+  expect not tab.is_visible(css("dialog"))
+  expect tab.value("Pages in the file") == "{count}" and tab.count(css(".file-name")) == count
 }
 
 test "images become the pages in the order of their names, and can be removed" {
