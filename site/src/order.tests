@@ -2,7 +2,7 @@ import json
 import random
 import test_tabs { BrowserTab, css, open_tab, role }
 import ./rules/pages { Pages }
-import ./visits { choose, enter, go_to, open_new, open_sample, order_sample }
+import ./visits { choose, enter, go_to, open_new, open_sample, order_sample, saved_by }
 
 with test_tabs
 
@@ -13,10 +13,6 @@ fn add_titled(tab: BrowserTab, title: Str) {
   go_to(tab, "Pages")
   enter(tab, "Title", title)
   tab.click(css(".basket"))
-}
-
-fn saved_by(tab: BrowserTab) -> Basket {
-  json.try_decode<Basket>(tab.stored(:local, "order") else "") else panic("no order is saved")
 }
 
 // A tab that's frozen, or that has been left by a link, doesn't hear of another's save.

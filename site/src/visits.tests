@@ -37,6 +37,10 @@ pub fn open_stored(document: Document) -> BrowserTab {
   tab
 }
 
+pub fn saved_by(tab: BrowserTab) -> Basket {
+  json.try_decode<Basket>(tab.stored(:local, "order") else "") else panic("no order is saved")
+}
+
 pub fn enter(tab: BrowserTab, field: Str, text: Str) {
   tab.type(field, text)
   tab.press("enter")

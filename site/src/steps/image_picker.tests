@@ -1,6 +1,9 @@
 import codec
+import json
 import test_tabs { BrowserTab, becomes_true, css, role }
-import ../visits { go_to, open_new, open_sample }
+import ../rules/basket { Basket }
+import ../rules/examples { booklet }
+import ../visits { go_to, open_new, open_sample, open_stored, saved_by }
 
 with test_tabs
 
@@ -58,6 +61,45 @@ test "nothing is asked when there's an image for every page" {
   drop_images(tab, count)
   expect not tab.is_visible(css("dialog"))
   expect tab.value("Pages in the file") == "{count}" and tab.count(css(".file-name")) == count
+}
+
+type Answer = shorten | keep | escape | back | reload
+
+fn give(tab: BrowserTab, answer: Answer) {
+  match answer {
+    :shorten => tab.click(css("dialog button", showing: "Shorten"))
+    :keep => tab.click(css("dialog button", showing: "Keep"))
+    :escape => tab.press("escape")
+    :back => tab.back()
+    :reload => tab.reload()
+  }
+}
+
+// This tab shows `shown_count` pages, since it may have missed another tab's save.
+test "images take no page or mark from the saved file, unless the customer agrees" {
+  set_time_limit(120s)
+  (image_count, shown_count) = (each(1, 3, 4, 5), each(4, 2, 6))
+  zine =
+    booklet(4, [:set_selected(2, false), :set_blanks_before(3, 1), :pair(3), :set_color(4, true)])
+
+  tab = open_stored(zine.after(:resize(shown_count)))
+  go_to(tab, "Pages")
+  var saved = Basket()
+  saved.add(zine)
+  tab.store(:local, "order", json.encode(saved), is_heard: false)
+
+  drop_images(tab, image_count)
+  expect saved_by(tab).documents[0].pages.all.first_items(4) == zine.pages.all
+  expect tab.is_visible(css("dialog")) == (image_count < 4)
+  var length = max(image_count, 4)
+  if image_count < 4 {
+    expect tab.has_text(css("dialog"), "the file has 4 pages")
+    answer = each(Answer.all)
+    give(tab, answer)
+    if answer == :shorten { length = image_count }
+  }
+
+  expect saved_by(tab).documents == [zine.after(:resize(length))]
 }
 
 test "images become the pages in the order of their names, and can be removed" {
