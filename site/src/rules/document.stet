@@ -22,6 +22,7 @@ pub data Document {
 pub type Change =
   | rename(Text)
   | resize(PageNumber)
+  | lengthen(PageNumber)
   | select_only(List<PageNumber>)
   | set_selected(PageNumber, Bool)
   | set_color(PageNumber, Bool)
@@ -43,6 +44,7 @@ pub fn Document.apply(edit self, change: Change) {
   match change {
     :rename(name) => @name = name
     :resize(count) => @pages.resize(count)
+    :lengthen(count) => @pages.resize(max(count, @pages.count()))
     :select_only(numbers) => @pages.select_only(numbers)
     :set_selected(number, is_selected) => @pages.set_selected(number, is_selected)
     :set_color(number, is_color) => @pages.set_color(number, is_color)

@@ -18,6 +18,7 @@ pub spec fn is_outcome(change: Change, before: Document, after: Document) -> Boo
     :set_copies(copies) => after == Document { ..before, copies }
     :set_back_cover(has_back_cover) => after == Document { ..before, has_back_cover }
     :resize(count) => after == repaged and is_resized(were, are, count)
+    :lengthen(count) => after == repaged and is_lengthened(were, are, count)
     :join_pictures => is_realigned(were, are)
       and after == Document {
         ..repaged,
@@ -49,6 +50,13 @@ spec fn marked(page: Page, change: Change, page_count: Int) -> Page {
 spec fn is_resized(were: [Page], are: [Page], count: Int) -> Bool {
   are.size == count and every i, page in are {
     page == if i < were.size { unpaired(were[i], count + 1) } else { Page { number: page.number } }
+  }
+}
+
+// Every page is still there with all its marks, even if the file was long enough already.
+spec fn is_lengthened(were: [Page], are: [Page], count: Int) -> Bool {
+  are.size == max(count, were.size) and every i, page in are {
+    page == if i < were.size { were[i] } else { Page { number: page.number } }
   }
 }
 

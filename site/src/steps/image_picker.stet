@@ -1,7 +1,9 @@
 // Lets the customer see their own pages in place of the made-up ones.
 import icons { Icon }
 import uploads
+import widgets/dialog
 import widgets/toasts
+import ../order
 import ../paper/artwork
 import ../rules/pages { PageNumber, max_pages }
 
@@ -21,8 +23,29 @@ fn warn_of(left_out: [Text]) {
   )
 }
 
-pub view ImagePicker(document_id: Int, on.count: PageNumber) {
-  fn use(files: [File]) {
+// Gives the file a page for each image, and asks what to do with any pages that are over.
+fn fit_file(document_id: Int, image_count: PageNumber) {
+  // This also takes in any save that this tab has missed, so the length below is the true one.
+  order.change(document_id, :lengthen(image_count))
+  document = order.documents.first_where(it => it.id == document_id) else return
+  page_count = document.pages.count()
+  if page_count == image_count { return }
+
+  if await dialog.confirm(
+    "Shorten the file?",
+    detail: "You chose {image_count.with_noun("image", "images")}, and the file has {page_count} pages. Shortening it drops the pages after page {image_count}, and their marks.",
+    accept: "Shorten to {image_count.with_noun("page", "pages")}",
+    decline: "Keep {page_count} pages",
+    is_destructive: true,
+  ) {
+    order.change(document_id, :resize(image_count))
+  }
+}
+
+pub view ImagePicker(document_id: Int) {
+  action use(files: List<File>) {
+    skip if running
+
     images = artwork.in_page_order(files)
     count = PageNumber.of(images.size) else {
       toasts.show(
@@ -32,8 +55,8 @@ pub view ImagePicker(document_id: Int, on.count: PageNumber) {
       return
     }
 
+    await fit_file(document_id, count)
     artwork.show(document_id, images)
-    on.count(count)
     toasts.show(
       "Showing {count.with_noun("image", "images")} in the order of their names. They stay on this device, until you reload."
     )

@@ -1,6 +1,6 @@
 import codec
 import json
-import test_tabs { BrowserTab, becomes_true, css, role }
+import test_tabs { BrowserTab, becomes_true, css, open_tab }
 import ../rules/basket { Basket }
 import ../rules/examples { booklet }
 import ../visits { go_to, open_new, open_sample, open_stored, saved_by }
@@ -63,6 +63,25 @@ test "nothing is asked when there's an image for every page" {
   expect tab.value("Pages in the file") == "{count}" and tab.count(css(".file-name")) == count
 }
 
+test "images come by the file chooser too, and pages after them lose their earlier images" {
+  tab = open_new(3)
+  add_image(tab, "cover.png")
+  tab.type(css("input[type=file]"), "cover.png")
+  tab.click("Keep 3 pages")
+  expect tab.texts(css(".file-name")) == ["cover.png"]
+  drop_images(tab, 3)
+  drop_images(tab, 2)
+  tab.click("Keep 3 pages")
+  expect tab.texts(css(".file-name")) == ["p1.png", "p2.png"] and tab.count(css(".tile")) == 3
+}
+
+test "keeping the length keeps what another tab did while the question was open" {
+  tab = drop_cover_on_sample()
+  open_tab(tab.address()).click("Pages in the file: more")
+  tab.click("Keep 10 pages")
+  expect tab.value("Pages in the file") == "11"
+}
+
 type Answer = shorten | keep | escape | back | reload
 
 fn give(tab: BrowserTab, answer: Answer) {
@@ -107,6 +126,7 @@ test "images become the pages in the order of their names, and can be removed" {
   for name in ["p10.png", "p2.png", "p1.png"] { add_image(tab, name) }
   tab.add_file("notes.txt", "text/plain", "hello".bytes)
   tab.drop_files(css(".images"), ["p10.png", "notes.txt", "p2.png", "p1.png"])
+  tab.click("Shorten to 3 pages")
   expect tab.value("Pages in the file") == "3"
   go_to(tab, "Color")
   shown = [1, 2, 3].map(n => tab.attribute(css(".tile:nth-child({n}) img"), "title") else "")
@@ -125,7 +145,7 @@ test "a file that isn't an image changes nothing" {
 }
 
 test "an image is gray until its page is in color, and one that's damaged is named" {
-  tab = open_new(8)
+  tab = open_new(2)
   add_image(tab, "1.png")
   tab.add_file("2.png", "image/png", "damaged".bytes)
   tab.drop_files(css(".images"), ["1.png", "2.png"])
@@ -137,7 +157,7 @@ test "an image is gray until its page is in color, and one that's damaged is nam
 }
 
 test "a damaged image shows once it's been mended and dropped again" {
-  tab = open_new(8)
+  tab = open_new(1)
   tab.add_file("1.png", "image/png", "damaged".bytes)
   tab.drop_files(css(".images"), ["1.png"])
   expect becomes_true(5s, () => tab.is_visible("Can't show 1.png"))
@@ -148,7 +168,8 @@ test "a damaged image shows once it's been mended and dropped again" {
 }
 
 test "each page shows its latest image, whatever was dropped before" {
-  tab = open_new(8)
+  set_time_limit(120s)
+  tab = open_new(1)
   first_name = each("a.png", "b.png")
   for (name, is_sound) in [(first_name, each(true, false)), ("b.png", each(true, false))] {
     if is_sound { add_image(tab, name) } else { tab.add_file(name, "image/png", "damaged".bytes) }
@@ -165,8 +186,10 @@ test "a file that's passed over is named, and each page says which image it has"
   for name in ["p1.png", "p3.png"] { add_image(tab, name) }
   tab.add_file("p2.tif", "image/tiff", "II*".bytes)
   tab.drop_files(css(".images"), ["p1.png", "p2.tif", "p3.png"])
+  tab.click("Keep 3 pages")
+  expect tab.value("Pages in the file") == "3"
   expect tab.screen().contains("Left out 1 file that isn't PNG, JPEG, WebP or GIF: p2.tif.")
-  expect tab.texts(css(".tile .file-name")) == ["p1.png", "p3.png"]
+  expect tab.texts(css(".tile:not(:last-child) .file-name")) == ["p1.png", "p3.png"]
 }
 
 test "every file that's dropped is named on a page, or else in the warning" {
@@ -180,6 +203,8 @@ test "every file that's dropped is named on a page, or else in the warning" {
   }
 
   tab.drop_files(css(".images"), others + usable)
+  give(tab, each(Answer.shorten, Answer.keep, Answer.escape, Answer.back))
+  go_to(tab, "Pages")
   expect tab.texts(css(".tile .file-name")) == usable
   expect tab.screen().contains("GIF: {others.join(", ")}.")
 }

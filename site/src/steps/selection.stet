@@ -35,7 +35,7 @@ pub view PagesStep(document: Document, on.change: Change) {
     <button on.click={@is_entering_range = true}>
       <Icon name={icons.calculator}/>"Enter a range"
     </button>
-    <ImagePicker document_id={document.id} on.count={on.change(:resize(value))}/>
+    <ImagePicker document_id={document.id}/>
   </div>
   if @is_entering_range {
     <RangePad
