@@ -1,5 +1,6 @@
 import test_tabs { BrowserTab, css }
-import ../visits { choose, go_to, meter, open_new, open_sample }
+import ../rules/examples { booklet }
+import ../visits { choose, go_to, meter, open_new, open_sample, open_stored }
 
 with test_tabs
 
@@ -124,4 +125,36 @@ test "moving the blanks joins the pictures, and leaves the colors alone" {
   tab.click(css(".offer"))
   expect book(tab) == "1 2 blank 3 4 5 blank 6 7 8 9 10"
   expect tab.texts(css(".opening .mono .folio")) == ["4"]
+}
+
+const cover_warning = "The front cover will be blank"
+
+fn open_blanks(document: Document) -> BrowserTab {
+  tab = open_stored(document)
+  go_to(tab, "Blanks")
+  tab
+}
+
+fn offers_for(document: Document) -> List<Text> { open_blanks(document).texts(css(".offer")) }
+
+test "an offer that blanks the front cover says so" {
+  expect offers_for(booklet(7, [:pair(1)]))
+    == ["Put a blank before page 1 Joins pages 1–2 {cover_warning} Same price"]
+  expect offers_for(booklet(10, [:pair(1), :pair(4)]))
+    == ["Move the blanks for me Joins pages 1–2 {cover_warning} Same price"]
+  expect offers_for(booklet(8, [:set_selected(1, false), :set_selected(2, false), :pair(3)]))
+    == ["Put a blank before page 3 Joins pages 3–4 {cover_warning} Same price"]
+}
+
+test "an offer says nothing of a cover that's blank already" {
+  shown = offers_for(booklet(10, [:set_blanks_before(1, 2), :pair(5)]))
+  expect shown[0] == "Take out a blank before page 1 Joins pages 5–6 Same price"
+  expect not shown.any(offer => offer.contains(cover_warning))
+}
+
+test "a missing half that would bring its blank back to the front cover says so" {
+  tab = open_blanks(booklet(7, [:pair(1), :set_blanks_before(1, 1), :set_selected(1, false)]))
+  expect tab.texts(css(".notice button")) == ["Print page 1 too {cover_warning}"]
+  tab.click(css(".notice button"))
+  expect book(tab) == "blank 1 2 3 4 5 6 7"
 }
