@@ -1,5 +1,6 @@
 import test_tabs { BrowserTab, css }
-import ../rules/examples { booklet }
+import ../rules/examples { FileMarks, booklet, marked_booklet }
+import ../rules/paper { Folding }
 import ../visits { choose, go_to, meter, open_new, open_sample, open_stored }
 
 with test_tabs
@@ -157,4 +158,29 @@ test "a missing half that would bring its blank back to the front cover says so"
   expect tab.texts(css(".notice button")) == ["Print page 1 too {cover_warning}"]
   tab.click(css(".notice button"))
   expect book(tab) == "blank 1 2 3 4 5 6 7"
+}
+
+fn has_blank_cover(tab: BrowserTab) -> Bool {
+  tab.texts(css(".front .folio")) is ["blank" | "filler"]
+}
+
+type EarlyPage = Int where 1 <= it <= 6
+
+test "the advice's buttons warn of a blank front cover just when pressing them makes one" (
+  file: FileMarks,
+  pairs: List<EarlyPage>,
+  folding: Folding,
+  has_back_cover: Bool,
+) {
+  set_time_limit(120s)
+  var document = Document { ..marked_booklet(file), folding, has_back_cover }
+  for first in pairs { document.apply(:pair(first)) }
+
+  tab = open_blanks(document)
+  was_blank = has_blank_cover(tab)
+  for label in tab.texts(css(".advice button")) {
+    tab.click(css(".advice button", text: label))
+    expect label.contains(cover_warning) == (has_blank_cover(tab) and not was_blank)
+    tab.click("Undo")
+  }
 }
