@@ -1,8 +1,11 @@
 // Looks for places where one blank more or fewer would join a picture or lower the price.
 import ./document { Change, Document }
+import ./folded { as_read }
+import ./layout { lay_out }
 import ./pages { Page, PageNumber, max_blanks }
 import ./pictures { splits }
 import ./price { bill }
+import ./sheets { impose }
 
 // `joins` has the first page of each picture that the change would join.
 pub data Offer { change: Change, joins: List<PageNumber>, extra_yen: Int }
@@ -140,4 +143,13 @@ pub fn shortlist(all: [Offer]) -> List<Offer> {
   }
 
   chosen
+}
+
+// Whether the change would put a blank on the front cover, where there's now a page.
+pub fn blanks_cover(document: Document, change: Change) -> Bool {
+  spec before = as_read(impose(document), document.spine)
+  spec after = as_read(impose(document.after(change)), document.after(change).spine)
+  claim result == (before is [:page(_), ..] and after is [:blank(_) | :filler, ..])
+
+  lay_out(document) is [:page(_), ..] and lay_out(document.after(change)) is [:blank(_), ..]
 }

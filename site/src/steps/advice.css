@@ -18,6 +18,11 @@
   font-weight: 400;
 }
 
+.cover-warning {
+  display: block;
+  font-size: 0.85rem;
+}
+
 .difference {
   flex: none;
   padding: 0.2rem 0.6rem;

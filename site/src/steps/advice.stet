@@ -1,13 +1,15 @@
 // Warns of split pictures, and offers the changes that would help.
 import icons { Icon }
 import ../rules/document { Change, Document }
-import ../rules/offers { Offer, shortlist }
+import ../rules/offers { Offer, blanks_cover, shortlist }
 import ../rules/pictures { Split }
 import ../rules/price { bill }
 import ../words { explain_split, picture_name, yen }
 
 // Any more would push the offers out of sight.
 const warnings_shown = 3
+
+pub const cover_warning = "The front cover will be blank"
 
 pub view Advice(document: Document, found: [Split], helpful: [Offer], on.change: Change) {
   <aside class="advice">
@@ -17,8 +19,12 @@ pub view Advice(document: Document, found: [Split], helpful: [Offer], on.change:
           <Icon name={icons.triangle_alert}/>
           <p>{explain_split(split)}</p>
           if split.cause is :left_out(number) {
-            <button on.click={on.change(:set_selected(number, true))}>
-              "Print page {number} too"
+            bring_back = Change.set_selected(number, true)
+            <button on.click={on.change(bring_back)}>
+              <span>
+                "Print page {number} too"
+                <CoverWarning document={document} change={bring_back}/>
+              </span>
             </button>
           }
         </div>
@@ -37,6 +43,7 @@ pub view Advice(document: Document, found: [Split], helpful: [Offer], on.change:
         <span>
           <strong>{describe(offer.change, document)}</strong>" "
           <small>{benefit(offer, document)}</small>
+          <CoverWarning document={document} change={offer.change}/>
         </span>
         " "
         <span class="difference" class.dearer={offer.extra_yen > 0}>
@@ -56,6 +63,12 @@ pub view Advice(document: Document, found: [Split], helpful: [Offer], on.change:
       </label>
     }
   </aside>
+}
+
+view CoverWarning(document: Document, change: Change) {
+  if blanks_cover(document, change) {
+    " "<span class="cover-warning danger">{cover_warning}</span>
+  }
 }
 
 fn describe(change: Change, document: Document) -> Text {

@@ -25,6 +25,7 @@
 
 .slot {
   display: grid;
+  grid-template-columns: 100%;
   gap: 0.45rem;
   align-content: start;
   min-width: 0;
@@ -54,6 +55,21 @@
   padding: 0;
   font-size: 0.8rem;
   direction: ltr;
+}
+
+/* The cover's warning spreads into the empty half of its opening. */
+.slot button:has(small) {
+  flex-wrap: wrap;
+  justify-self: end;
+  width: calc(200% - 4px);
+  padding: 0.3rem;
+  white-space: normal;
+}
+
+.slot small {
+  flex-basis: 100%;
+  color: inherit;
+  font-size: inherit;
 }
 
 @media (width < 56rem) {

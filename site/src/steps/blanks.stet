@@ -4,10 +4,10 @@ import ../paper/face { Face }
 import ../rules/document { Change, Document }
 import ../rules/layout { Slot, lay_out }
 import ../rules/leaves { in_view, leaves }
-import ../rules/offers { Offer, offers }
+import ../rules/offers { Offer, blanks_cover, offers }
 import ../rules/pages { Page, max_blanks }
 import ../rules/pictures { Split, splits }
-import ./advice { Advice }
+import ./advice { Advice, cover_warning }
 
 pub view BlanksStep(document: Document, on.change: Change) {
   live all = leaves(document)
@@ -46,13 +46,17 @@ view SlotButton(slot: Slot, document: Document, helpful: [Offer], on.change: Cha
   match slot {
     :page(page) => {
       more = Change.set_blanks_before(page.number, min(page.blanks_before + 1, max_blanks))
+      is_offered = helpful.any(offer => offer.change == more and not offer.joins.is_empty())
+      must_warn = is_offered and blanks_cover(document, more)
       <button
-        class.primary={helpful.any(offer => offer.change == more and not offer.joins.is_empty())}
+        class.primary={is_offered}
         aria-label="Add a blank before page {page.number}"
+        aria-description={if must_warn { cover_warning } else { none }}
         disabled={page.blanks_before == max_blanks}
         on.click={on.change(more)}
       >
         <Icon name={icons.plus}/>"Blank"
+        if must_warn { " "<small>{cover_warning}</small> }
       </button>
     }
     :blank(before) => {

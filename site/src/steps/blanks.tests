@@ -128,7 +128,7 @@ test "moving the blanks joins the pictures, and leaves the colors alone" {
   expect tab.texts(css(".opening .mono .folio")) == ["4"]
 }
 
-const cover_warning = "The front cover will be blank"
+const warning = "The front cover will be blank"
 
 fn open_blanks(document: Document) -> BrowserTab {
   tab = open_stored(document)
@@ -140,22 +140,29 @@ fn offers_for(document: Document) -> List<Text> { open_blanks(document).texts(cs
 
 test "an offer that blanks the front cover says so" {
   expect offers_for(booklet(7, [:pair(1)]))
-    == ["Put a blank before page 1 Joins pages 1–2 {cover_warning} Same price"]
+    == ["Put a blank before page 1 Joins pages 1–2 {warning} Same price"]
   expect offers_for(booklet(10, [:pair(1), :pair(4)]))
-    == ["Move the blanks for me Joins pages 1–2 {cover_warning} Same price"]
+    == ["Move the blanks for me Joins pages 1–2 {warning} Same price"]
   expect offers_for(booklet(8, [:set_selected(1, false), :set_selected(2, false), :pair(3)]))
-    == ["Put a blank before page 3 Joins pages 3–4 {cover_warning} Same price"]
+    == ["Put a blank before page 3 Joins pages 3–4 {warning} Same price"]
 }
 
 test "an offer says nothing of a cover that's blank already" {
   shown = offers_for(booklet(10, [:set_blanks_before(1, 2), :pair(5)]))
   expect shown[0] == "Take out a blank before page 1 Joins pages 5–6 Same price"
-  expect not shown.any(offer => offer.contains(cover_warning))
+  expect not shown.any(offer => offer.contains(warning))
+}
+
+test "the cover's own button warns too, while it's marked as an offer" {
+  tab = open_blanks(booklet(7, [:pair(1)]))
+  expect tab.texts(css(".front button")) == ["Blank {warning}"]
+  expect tab.attribute("Add a blank before page 1", "aria-description") == warning
+  expect open_blanks(booklet(7)).texts(css(".front button")) == ["Blank"]
 }
 
 test "a missing half that would bring its blank back to the front cover says so" {
   tab = open_blanks(booklet(7, [:pair(1), :set_blanks_before(1, 1), :set_selected(1, false)]))
-  expect tab.texts(css(".notice button")) == ["Print page 1 too {cover_warning}"]
+  expect tab.texts(css(".notice button")) == ["Print page 1 too {warning}"]
   tab.click(css(".notice button"))
   expect book(tab) == "blank 1 2 3 4 5 6 7"
 }
@@ -166,7 +173,7 @@ fn has_blank_cover(tab: BrowserTab) -> Bool {
 
 type EarlyPage = Int where 1 <= it <= 6
 
-test "the advice's buttons warn of a blank front cover just when pressing them makes one" (
+test "whatever is suggested warns of a blank front cover just when pressing it makes one" (
   file: FileMarks,
   pairs: List<EarlyPage>,
   folding: Folding,
@@ -178,9 +185,15 @@ test "the advice's buttons warn of a blank front cover just when pressing them m
 
   tab = open_blanks(document)
   was_blank = has_blank_cover(tab)
-  for label in tab.texts(css(".advice button")) {
-    tab.click(css(".advice button", text: label))
-    expect label.contains(cover_warning) == (has_blank_cover(tab) and not was_blank)
+  var buttons = tab.texts(css(".advice button")).map(label => css(".advice button", text: label))
+  for number in tab.texts(css(".slot:has(.primary) .folio")) {
+    buttons.push("Add a blank before page {number}")
+  }
+
+  for button in buttons {
+    label = tab.texts(button)[0]
+    tab.click(button)
+    expect label.contains(warning) == (has_blank_cover(tab) and not was_blank)
     tab.click("Undo")
   }
 }
