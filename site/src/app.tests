@@ -77,3 +77,14 @@ test "tapping at random never breaks a step" {
   go_to(tab, Step.all[each(0..7)].label)
   tab.run_random_steps(25)
 }
+
+const style_sheet: [u8] = embed "../style.css"
+
+// A page test can't see colors. This sheet also reaches the buttons of Stet's own notices, whose
+// words are light on dark.
+test "a rule that gives a button its background gives its words a color too" {
+  rules = style_sheet.utf8_lossy().split('}').list().map(rule => Text(rule.trim()))
+  filled = rules.filter(rule => rule.contains("button") and rule.contains(" background"))
+  expect not filled.is_empty()
+  expect filled.filter(rule => not rule.contains(" color:")) == []
+}
