@@ -97,6 +97,7 @@ button, a.button {
 button:not(.primary, .ghost, .plain, .danger, [role=tab]), a.button:not(.primary) {
   background: var(--card);
   box-shadow: inset 0 0 0 1px var(--input);
+  color: var(--foreground);
 }
 
 button:not(:disabled):active, a.button:active { scale: 0.98 }
