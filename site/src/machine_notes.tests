@@ -63,6 +63,17 @@ test "the new file can be longer than any that's described" {
   ]
 }
 
+test "the longest new file has all its color pages listed, and fits a phone" {
+  var document = booklet(120, [:set_all_color(true)])
+  for number in 1..=120 { document.apply(:set_blanks_before(number, 3)) }
+  tab = open_stored(document)
+  tab.resize(360, 640)
+  tab.visit("/")
+  every_fourth = List.filled_by(120, i => "{4 * i + 4}").join(", ")
+  expect page_lines(tab)[1..] == ["In color: 1-120", "In color in the new file: {every_fourth}"]
+  expect not tab.overflows_horizontally(css("html"))
+}
+
 // Reads a line of the slip as the customer would, with none for a blank.
 fn follow(line: Str) -> List<Int?> {
   var pages = List<Int?>()
