@@ -1,9 +1,15 @@
-.notes {
+.notes, .settings {
   display: grid;
   grid-template-columns: fit-content(40%) 1fr;
   gap: 0.15rem 1rem;
   margin: 0;
   font-size: 0.92rem;
+}
+
+h3 {
+  padding-top: 0.6rem;
+  border-top: 1px solid var(--border);
+  font-size: 0.95rem;
 }
 
 dt { color: var(--muted-foreground) }

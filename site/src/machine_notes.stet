@@ -4,11 +4,12 @@ import ./editor
 import ./rules/document { Document }
 import ./rules/listing
 import ./rules/pictures { splits }
-import ./words { explain_split }
+import ./words { explain_split, machine_settings }
 
 pub view MachineNotes(document: Document) {
   live in_color = listing.in_color(document)
   live in_new_file = listing.in_color_in_new_file(document)
+  live color_sides = listing.color_sides(document)
   live found = splits(document)
 
   if document.pages.selected().is_empty() {
@@ -24,6 +25,14 @@ pub view MachineNotes(document: Document) {
         <dt>"In color in the new file"</dt><dd>{@in_new_file}</dd>
       }
       <dt>"Opening"</dt><dd>{document.spine.label}</dd>
+    </dl>
+    <h3>"With the print file"</h3>
+    <dl class="settings">
+      <dt>"At the machine"</dt><dd>{machine_settings(document)}</dd>
+      <dt>"Color sides"</dt>
+      <dd>
+        if @color_sides.is_empty() { "None" } else { "{@color_sides}" }
+      </dd>
     </dl>
   }
   if not @found.is_empty() {

@@ -1,7 +1,8 @@
 import test_tabs { BrowserTab, css }
 import ./rules/document { Change }
-import ./rules/examples { FileMarks, booklet, marked_booklet }
+import ./rules/examples { FileMarks, booklet, handout, marked_booklet, mended_sample }
 import ./rules/paper { Folding }
+import ./rules/sample { sample_zine }
 import ./visits { open_stored, order_sample }
 
 with test_tabs
@@ -33,7 +34,10 @@ test "the sample's slip gives the new file's color pages, on the screen and on p
     "In color in the new file: 1-3, 6-7, 12",
   ]
   expect tab.texts(css(".total strong")) == ["¥1,100"]
-  expect tab.has_text(css(".small-print"), "Make your own file match the page order")
+  expect tab.has_text(
+    css(".small-print"),
+    "Take the print file, or make your own file match the page order",
+  )
 }
 
 test "the new file has a line only when its color pages differ" {
@@ -110,4 +114,37 @@ test "whoever follows the slip prints just their color pages in color" (
 
   expect in_color == wanted
   expect lines.size == if follow(lines[1]) == wanted { 3 } else { 4 }
+}
+
+// What to set at the machine, the color sides and the total.
+fn with_print_file(document: Document) -> List<Text> {
+  tab = open_stored(document)
+  tab.visit("/")
+  tab.texts(css(".settings dd, .total strong"))
+}
+
+test "the slip has a part for the print file, on the screen and on paper, with no images" {
+  tab = open_stored(mended_sample())
+  tab.visit("/")
+  tab.set_printing(each(false, true))
+  expect tab.texts(css("h3, .settings > *, .total strong")) == [
+    "With the print file",
+    "At the machine",
+    "B4, two-sided, flip on the short edge, actual size, booklet mode off",
+    "Color sides",
+    "1-3, 6",
+    "¥1,100",
+  ]
+}
+
+test "flat sheets flip on the long edge, or not at all" {
+  expect with_print_file(handout())
+    == ["A4, two-sided, flip on the long edge, actual size, booklet mode off", "4", "¥100"]
+  expect with_print_file(handout().after(:set_folding(:one_sided)))
+    == ["A4, one-sided, actual size, booklet mode off", "3", "¥80"]
+}
+
+test "the color sides are in the fewest ranges, or are none" {
+  expect with_print_file(sample_zine(1))[1] == "1-3, 5-6"
+  expect with_print_file(booklet(4))[1] == "None"
 }

@@ -42,7 +42,7 @@ pub view Receipt(documents: List<Document>) {
     </p>
     if @total > 0 { <Purse total={@total}/> }
     <p class="small-print">
-      "Nothing is printed or paid for here. Make your own file match the page order before you go. These are typical prices, and a shop's may differ."
+      "Nothing is printed or paid for here. Take the print file, or make your own file match the page order before you go. These are typical prices, and a shop's may differ."
     </p>
   </section>
 }

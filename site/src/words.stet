@@ -13,6 +13,17 @@ pub fn format_of(document: Document) -> Text {
   }
 }
 
+// The print file's sides are already arranged, so the machine mustn't arrange or scale them again.
+pub fn machine_settings(document: Document) -> Text {
+  sides = match document.folding {
+    :booklet => "two-sided, flip on the short edge"
+    :two_sided => "two-sided, flip on the long edge"
+    :one_sided => "one-sided"
+  }
+
+  "{document.paper.label}, {sides}, actual size, booklet mode off"
+}
+
 pub fn picture_name(first: Int) -> Text { "pages {first}–{first + 1}" }
 
 pub fn explain_split(split: Split) -> Text {

@@ -1,7 +1,7 @@
 // What happens to real paper when it's folded and read. The claims in sheets.stet are judged
 // against this, so it shares no code with them.
 import ./layout { Slot }
-import ./paper { Spine }
+import ./paper { Folding, Spine }
 import ./sheets { Halves, Sheet, Side }
 
 // The pages that a reader meets from the front cover to the back. Each folded sheet is wrapped
@@ -31,4 +31,13 @@ pub spec fn as_printed(sides: [Side]) -> Sheet? {
     [[front]] => Sheet.one_sided(front)
     else => none
   }
+}
+
+// The sheets that come out of a machine that's given these sides in order. Unless it's set to
+// one-sided, it prints every second side on the back of the one before.
+pub spec fn as_stacked(sides: [Side], folding: Folding) -> [Sheet] {
+  per_sheet = if folding == :one_sided { 1 } else { 2 }
+  if sides.size < per_sheet { return [] }
+  sheet = as_printed(sides[..per_sheet]) else return []
+  [sheet] + as_stacked(sides[per_sheet..], folding)
 }

@@ -4,7 +4,9 @@ import ./folded { as_read }
 import ./layout { Slot, lay_out, only_selected_pages_are_placed }
 import ./notation { as_followed, blank_pages, is_spaces, numbered_pages, pages_of, range_in }
 import ./pages { Page, PageNumber }
-import ./sheets { impose }
+import ./paper { Paper }
+import ./price
+import ./sheets { Side, impose, printed_sides }
 
 // With its blanks, the new file can have more pages than a PageNumber allows.
 type Number = Int where it >= 1
@@ -54,6 +56,32 @@ spec fn color_places(new_file: [Int?], pages: [Page]) -> [Int?] {
   earlier = color_places(new_file[..new_file.size - 1], pages)
   is_color = last is some(number) and pages.get(number - 1)?.is_color == true
   if is_color { earlier + [some(new_file.size)] } else { earlier }
+}
+
+// The pages of the print file that are priced as color. It's empty if there are none.
+pub fn color_sides(document: Document) -> Text {
+  claim as_followed(result) == priced_as_color(printed_sides(document), document.paper)
+
+  sides = printed_sides(document)
+  var numbers = List<Number?>()
+  for at, side in sides {
+    invariant numbers == priced_as_color(sides[..at], document.paper)
+
+    if price.is_color(side) { numbers.push(at + 1) }
+  }
+
+  write_out(numbers)
+}
+
+// Where the sides that cost the color price are, counting from 1.
+spec fn priced_as_color(sides: [Side], paper: Paper) -> [Int?] {
+  last = sides.last() else return []
+  earlier = priced_as_color(sides[..sides.size - 1], paper)
+  if price.side_yen(last, paper) == paper.color_yen {
+    earlier + [some(sides.size)]
+  } else {
+    earlier
+  }
 }
 
 // Writes ascending page numbers as the fewest ranges.

@@ -1,3 +1,4 @@
+import ./document { Change }
 import ./examples { booklet }
 
 expect write([1, 2, 3, 7, 9, 10]) == "1-3, 7, 9-10"
@@ -22,4 +23,12 @@ test "pages are written as one range for each unbroken run" (is_chosen: List<Boo
   numbers = all_pages.filter(number => is_chosen[number - 1])
   run_count = numbers.count(number => not numbers.any(other => other + 1 == number))
   expect write(numbers).split(',').list().count(part => not part.is_empty()) == run_count
+}
+
+test "the color sides count the print file's pages, blank ones too" {
+  expect color_sides(booklet(8, [:set_color(2, true), :set_color(7, true)])) == "2"
+  changes: List<Change> = [
+    :set_back_cover(true), :set_blanks_before(2, 1), :set_color(119, true), :set_color(120, true),
+  ]
+  expect color_sides(booklet(120, changes)) == "1, 5"
 }

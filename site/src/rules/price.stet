@@ -3,7 +3,7 @@ import ./document { Document }
 import ./folded { as_read }
 import ./layout { Slot, pages_in, placed_count }
 import ./paper { Paper, Spine }
-import ./sheets { Sheet, Side, impose }
+import ./sheets { Sheet, Side, impose, printed_sides }
 
 // The counts are for one copy, and `yen` is for all of the copies.
 pub data Bill { sheets: Int, color_sides: Int, mono_sides: Int, yen: Int }
@@ -66,7 +66,7 @@ pub fn total_yen(documents: [Document]) -> Int {
 
 // The pages whose sides already cost the color price.
 pub fn free_to_color(document: Document) -> List<Int> {
-  color_sides = impose(document).flat_map(sheet => sheet.sides()).filter(is_color)
+  color_sides = printed_sides(document).filter(is_color)
   color_sides.flat_map(side => side.slots.filter_map(slot => slot.number()))
 }
 

@@ -1,6 +1,6 @@
 // Arranges a book's pages on the sheets that come out of the machine.
 import ./document { Document }
-import ./folded { as_printed, as_read }
+import ./folded { as_printed, as_read, as_stacked }
 import ./layout { Slot, lay_out, pages_in }
 import ./paper { Folding, Spine }
 
@@ -44,6 +44,13 @@ pub fn impose(document: Document) -> List<Sheet> {
     :two_sided => stack_two_sided(slots)
     :one_sided => stack_one_sided(slots)
   }
+}
+
+// The sides of one copy, in the order that they're printed.
+pub fn printed_sides(document: Document) -> List<Side> {
+  claim as_stacked(result, document.folding) == impose(document)
+
+  impose(document).flat_map(sheet => sheet.sides())
 }
 
 // The outer sheet has the first two pages and the last two, and the rest are a booklet inside it.
