@@ -8,7 +8,11 @@ import ./pictures { Split, is_seen_whole, splits }
 import ./price { bill, side_yen }
 import ./sheets { printed_sides }
 
-pub type Ink = gray | color
+// A gray pixel is one number, so it has no way to hold a color.
+pub table Ink | channels: Int | color_space: Str {
+  gray | 1 | "DeviceGray"
+  color | 3 | "DeviceRGB"
+}
 
 // How one of the customer's pages is printed.
 pub data Imprint { page: PageNumber, ink: Ink, touches_fold: Bool }
