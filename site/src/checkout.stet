@@ -6,6 +6,7 @@ import ./editor
 import ./machine_notes { MachineNotes }
 import ./order
 import ./paper/face { Face }
+import ./printing/saving { SaveButton }
 import ./receipt { Receipt }
 import ./rules/document { Document, max_copies }
 import ./rules/layout { lay_out }
@@ -65,7 +66,7 @@ view DocumentCard(document: Document) {
       <strong class="cost">{yen(bill(document).yen)}</strong>
       <small>{document.copies.with_noun("copy", "copies")}</small>
     </p>
-    <div class="details"><MachineNotes document={document}/></div>
+    <div class="details"><MachineNotes document={document}/><SaveButton document={document}/></div>
     <div class="actions">
       <Stepper
         label="Copies of {@title}"

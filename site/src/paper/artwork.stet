@@ -1,4 +1,4 @@
-// The customer's own images of their pages. They're only for looking at, and last until a reload.
+// The customer's own images of their pages. They last until a reload.
 import locale
 import page { uuid }
 
@@ -9,6 +9,8 @@ pub data Image { id: Text, name: Text, file: File }
 
 // Each document's images, by its id, with page 1 first.
 var images = Map<Int, List<Image>>()
+
+pub fn images_of(document_id: Int) -> List<Image> { @images.get(document_id) else [] }
 
 pub fn image_of(document_id: Int, page: Int) -> Image? {
   pages = try @images.get(document_id)

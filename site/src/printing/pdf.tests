@@ -1,4 +1,4 @@
-import ./printouts { Print, read_pdf }
+import ./printouts { read_pdf }
 
 const b4 = Area { width: 364_000, height: 257_000 }
 
@@ -20,9 +20,9 @@ fn file_of(pages: [List<List<u8>>]) -> List<u8> {
 
 test "a page has its size, and an image its place from the top left" {
   pages = read_pdf(file_of([[[7, 8]], []]))
-  expect pages.map(page => page.size) == ["364.00 × 257.00", "364.00 × 257.00"]
-  expect pages[0].prints
-    == [Print { reach: "10.0 182.0 5.0 105.0", width: 43, height: 25, channels: 1, data: [7, 8] }]
+  expect pages.map(page => page.size()) == ["364.000 × 257.000", "364.000 × 257.000"]
+  expect pages[0].prints.map(print => (print.reach(), print.width, print.height, print.channels))
+    == [("10.0 182.0 5.0 105.0", 43, 25, 1)]
   expect pages[1].prints == []
 }
 

@@ -15,9 +15,13 @@ pub fn booklet(page_count: PageNumber, changes: [Change] = []) -> Document {
 // The sample, with the blank that joins its whale.
 pub fn mended_sample() -> Document { sample_zine(1).after(:set_blanks_before(5, 1)) }
 
-// Five pages on flat two-sided A4, with page 2 left out, and a blank before page 4, which is in color.
+// Five pages on flat two-sided A4, with page 2 left out, and a blank before page 4, which is in
+// color.
 pub fn handout() -> Document {
-  booklet(5, [:set_folding(:two_sided), :set_paper(:a4), :set_selected(2, false), :set_blanks_before(4, 1), :set_color(4, true)])
+  booklet(5, [
+    :set_folding(:two_sided), :set_paper(:a4), :set_selected(2, false), :set_blanks_before(4, 1),
+    :set_color(4, true),
+  ])
 }
 
 pub data Marks { is_left_out: Bool, is_color: Bool, blanks: BlankCount }

@@ -10,8 +10,8 @@ import ./sheets { printed_sides }
 
 // A gray pixel is one number, so it has no way to hold a color.
 pub table Ink | channels: Int | color_space: Str {
-  gray | 1 | "DeviceGray"
-  color | 3 | "DeviceRGB"
+  gray        | 1             | "DeviceGray"
+  color       | 3             | "DeviceRGB"
 }
 
 // How one of the customer's pages is printed.
