@@ -7,6 +7,7 @@ import ../paper/artwork
 import ../rules/document { Document }
 import ../rules/listing
 import ../rules/pages { PageNumber }
+import ../rules/placing { Area, is_blurry, least_dpi, page_area }
 import ../rules/plan { plan_of }
 import ./darkroom
 
@@ -16,22 +17,7 @@ action save(document: Document) {
   // The order and its images may change during any wait, so nothing below looks at them again.
   plan = plan_of(document)
   files = artwork.images_of(document.id).map(image => image.file)
-
-  var missing = List<PageNumber>()
-  for page in document.pages.selected() {
-    pixels = if files.get(page.number - 1) is some(file) {
-      await darkroom.measure(file)
-    } else {
-      none
-    }
-
-    if pixels is none { missing.push(page.number) }
-  }
-
-  if not missing.is_empty() {
-    await refuse(document.id, missing)
-    return
-  }
+  if not await check_images(document, files, page_area(plan)) { return }
 
   file = await darkroom.make_file(plan, files, "{document.title()}.pdf") catch failure {
     match failure {
@@ -46,6 +32,32 @@ action save(document: Document) {
   }
 
   Files.download(file)
+}
+
+// Returns whether to go on and save.
+fn check_images(document: Document, files: [File], area: Area) -> Bool {
+  var missing = List<PageNumber>(), blurry = List<PageNumber>()
+  for page in document.pages.selected() {
+    file = files.get(page.number - 1)
+    if file is some(chosen) and await darkroom.measure(chosen) is some(pixels) {
+      if is_blurry(pixels, area) { blurry.push(page.number) }
+    } else {
+      missing.push(page.number)
+    }
+  }
+
+  if not missing.is_empty() {
+    await refuse(document.id, missing)
+    return false
+  }
+
+  blurry.is_empty()
+    or await dialog.confirm(
+      "Save anyway?",
+      detail: "At this size, {named(blurry)} would print at under {least_dpi} dpi, which is likely to be blurry.",
+      accept: "Save anyway",
+      decline: "Don't save",
+    )
 }
 
 fn refuse(document_id: Int, missing: [PageNumber]) {

@@ -1,4 +1,5 @@
-import test_tabs { css }
+import test_tabs { BrowserTab, css, wait }
+import ../rules/document { Change }
 import ../rules/examples { booklet }
 import ../rules/sample { sample_zine }
 import ../visits { open_stored, order_sample }
@@ -42,4 +43,52 @@ test "with no pages selected, there's nothing to save" {
   tab = open_stored(booklet(1, [:set_selected(1, is_selected)]))
   tab.visit("/")
   expect tab.is_enabled("Save the print file") == is_selected
+}
+
+// Page 2 is at 148 dpi on B4, and page 3 at 162.
+fn save_coarse(changes: [Change]) -> BrowserTab {
+  tab = order_with(booklet(4, changes), [
+    scan(1), scan(2, 1000, 1412), scan(3, 1100, 1553), scan(4),
+  ])
+  save(tab)
+  tab
+}
+
+test "a page under 150 dpi is named, and it's saved only after a yes" {
+  set_time_limit(120s)
+  tab = save_coarse([])
+  expect tab.has_text(
+    css("dialog"),
+    "page 2 would print at under 150 dpi, which is likely to be blurry",
+  )
+  tab.press("escape")
+  wait(1s)
+  save(tab)
+  tab.click("Don't save")
+  wait(1s)
+  expect tab.downloads() == []
+
+  save(tab)
+  tab.click("Save anyway")
+  wait(1s)
+  expect tab.downloads().size == 1 and sides_of(last_file(tab)) == ["1 4", "3 2"]
+}
+
+test "larger paper makes more pages blurry" {
+  set_time_limit(120s)
+  expect save_coarse([:set_paper(:a3)]).has_text(css("dialog"), "pages 2-3 would print")
+}
+
+test "nothing is asked on smaller paper, or about a page that's left out" {
+  set_time_limit(120s)
+  tab = save_coarse([each(Change.set_paper(:a4), Change.set_selected(2, false))])
+  expect not tab.is_visible(css("dialog")) and tab.downloads().size == 1
+}
+
+test "a missing image is reported in place of a blurry one" {
+  tab = order_with(booklet(2), [scan(1, 100, 141)])
+  save(tab)
+  expect tab.has_text(css("dialog"), "no image that opens for page 2.")
+  tab.click("Close")
+  expect not tab.is_visible(css("dialog")) and tab.downloads() == []
 }
