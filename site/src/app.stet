@@ -6,6 +6,7 @@ import widgets/toasts
 import ./checkout { Checkout }
 import ./editor { Editor, Step }
 import ./order
+import ./printing/saving { SavingDialog }
 import ./welcome { Welcome }
 import ./words { yen }
 
@@ -47,6 +48,7 @@ view Kiosk(children: view()) {
     children()
     <toasts.ToastList/>
     <dialog.ConfirmDialog/>
+    <SavingDialog/>
   </div>
 }
 

@@ -21,8 +21,8 @@ pub fn measure(file: File) -> Pixels? {
   Pixels { width: try PixelCount.of(bitmap.width), height: try PixelCount.of(bitmap.height) }
 }
 
-// `images` starts with page 1's.
-pub fn make_file(plan: Plan, images: [File], name: Str) -> File {
+// `images` starts with page 1's. `report` is told how many sides are done.
+pub fn make_file(plan: Plan, images: [File], name: Str, report: fn(Int)) -> File {
   var sides = List<List<Print>>()
   for side in plan.sides {
     var prints = List<Print>()
@@ -32,6 +32,7 @@ pub fn make_file(plan: Plan, images: [File], name: Str) -> File {
     }
 
     sides.push(prints)
+    report(sides.size)
   }
 
   pieces = pdf.pieces(side_area(plan), sides.map(prints => prints.map(print => print.image)))

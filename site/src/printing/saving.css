@@ -5,6 +5,14 @@
   align-items: center;
 }
 
+.working {
+  display: grid;
+  gap: 1rem;
+  font-variant-numeric: tabular-nums;
+}
+
+progress { width: 100% }
+
 @media (width < 38rem) {
   .saving > * { flex-grow: 1 }
 }

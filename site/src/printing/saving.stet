@@ -8,8 +8,16 @@ import ../rules/document { Document }
 import ../rules/listing
 import ../rules/pages { PageNumber }
 import ../rules/placing { Area, is_blurry, least_dpi, page_area }
-import ../rules/plan { plan_of }
+import ../rules/plan { Plan, plan_of }
 import ./darkroom
+
+type Progress = checking(page: Int) | making(done: Int, sides: Int)
+
+// The selected pages that have no image that opens, and those whose image is too coarse.
+data Faults { missing: List<PageNumber> = [], blurry: List<PageNumber> = [] }
+
+// It's none while a question is open, so that there's one dialog at a time.
+var progress: Progress? = none
 
 action save(document: Document) {
   skip if running
@@ -17,9 +25,16 @@ action save(document: Document) {
   // The order and its images may change during any wait, so nothing below looks at them again.
   plan = plan_of(document)
   files = artwork.images_of(document.id).map(image => image.file)
-  if not await check_images(document, files, page_area(plan)) { return }
 
-  file = await darkroom.make_file(plan, files, "{document.title()}.pdf") catch failure {
+  faults = await check_images(document, files, page_area(plan))
+  if not faults.missing.is_empty() {
+    await refuse(document.id, faults.missing)
+    return
+  }
+
+  if not faults.blurry.is_empty() and not await is_blur_accepted(faults.blurry) { return }
+
+  file = await make_file(plan, files, "{document.title()}.pdf") catch failure {
     match failure {
       :unreadable(page) => await refuse(document.id, [page])
       :out_of_memory => toasts.show(
@@ -34,30 +49,34 @@ action save(document: Document) {
   Files.download(file)
 }
 
-// Returns whether to go on and save.
-fn check_images(document: Document, files: [File], area: Area) -> Bool {
-  var missing = List<PageNumber>(), blurry = List<PageNumber>()
+fn check_images(document: Document, files: [File], area: Area) -> Faults {
+  on_exit(() => @progress = none)
+  var faults = Faults {}
   for page in document.pages.selected() {
-    file = files.get(page.number - 1)
-    if file is some(chosen) and await darkroom.measure(chosen) is some(pixels) {
-      if is_blurry(pixels, area) { blurry.push(page.number) }
+    @progress = :checking(page.number)
+    if files.get(page.number - 1) is some(file) and await darkroom.measure(file) is some(pixels) {
+      if is_blurry(pixels, area) { faults.blurry.push(page.number) }
     } else {
-      missing.push(page.number)
+      faults.missing.push(page.number)
     }
   }
 
-  if not missing.is_empty() {
-    await refuse(document.id, missing)
-    return false
-  }
+  faults
+}
 
-  blurry.is_empty()
-    or await dialog.confirm(
-      "Save anyway?",
-      detail: "At this size, {named(blurry)} would print at under {least_dpi} dpi, which is likely to be blurry.",
-      accept: "Save anyway",
-      decline: "Don't save",
-    )
+fn make_file(plan: Plan, files: [File], name: Str) -> File {
+  on_exit(() => @progress = none)
+  @progress = :making(0, plan.sides.size)
+  await darkroom.make_file(plan, files, name, done => @progress = :making(done, plan.sides.size))
+}
+
+fn is_blur_accepted(blurry: [PageNumber]) -> Bool {
+  await dialog.confirm(
+    "Save anyway?",
+    detail: "At this size, {named(blurry)} would print at under {least_dpi} dpi, which is likely to be blurry.",
+    accept: "Save anyway",
+    decline: "Don't save",
+  )
 }
 
 fn refuse(document_id: Int, missing: [PageNumber]) {
@@ -81,4 +100,20 @@ pub view SaveButton(document: Document) {
       <Icon name={icons.download}/>"Save the print file"
     </button>
   </div>
+}
+
+pub view SavingDialog() {
+  if @progress is some(progress) {
+    <dialog.AlertDialog class="working" aria-label="Saving the print file" on.close={save.stop()}>
+      <h2>"Saving the print file"</h2>
+      match progress {
+        :checking(page) => <label>"Checking page {page}" <progress></progress></label>
+        :making(done, sides) => <label>
+          "{done} of {sides.with_noun("side", "sides")} done"
+          <progress max={sides} value={done}></progress>
+        </label>
+      }
+      <button type="button" on.click={save.stop()}>"Cancel"</button>
+    </dialog.AlertDialog>
+  }
 }

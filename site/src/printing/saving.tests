@@ -1,8 +1,9 @@
-import test_tabs { BrowserTab, css, wait }
+import json
+import test_tabs { BrowserTab, becomes_true, css, wait }
 import ../rules/document { Change }
 import ../rules/examples { booklet }
 import ../rules/sample { sample_zine }
-import ../visits { open_stored, order_sample }
+import ../visits { open_stored, order_sample, saved_by }
 import ./saves { last_file, order_with, save, scan, scans, sides_of }
 
 with test_tabs
@@ -91,4 +92,54 @@ test "a missing image is reported in place of a blurry one" {
   expect tab.has_text(css("dialog"), "no image that opens for page 2.")
   tab.click("Close")
   expect not tab.is_visible(css("dialog")) and tab.downloads() == []
+}
+
+// Starts to save four small pages on one-sided sheets, and stops the clock when one is done.
+fn save_partway() -> BrowserTab {
+  tab = order_with(booklet(4, [:set_folding(:one_sided), :set_paper(:b5)]), scans(4, 1100, 100))
+  tab.click("Save the print file")
+  expect tab.texts(css("dialog label")) == ["0 of 4 sides done"]
+  wait(15ms)
+  expect tab.texts(css("dialog label")) == ["1 of 4 sides done"]
+  tab
+}
+
+test "the count of sides rises, and nothing is downloaded until they're all done" {
+  tab = save_partway()
+  for done in 2..=3 {
+    wait(10ms)
+    expect tab.texts(css("dialog label")) == ["{done} of 4 sides done"] and tab.downloads() == []
+  }
+
+  wait(10ms)
+  expect not tab.is_visible(css("dialog")) and sides_of(last_file(tab)) == ["1", "2", "3", "4"]
+}
+
+test "canceling downloads nothing, and the button works again" {
+  tab = save_partway()
+  if each(true, false) { tab.click("Cancel") } else { tab.press("escape") }
+  wait(1s)
+  expect not tab.is_visible(css("dialog")) and tab.downloads() == []
+  expect tab.is_focused("Save the print file")
+  save(tab)
+  expect tab.downloads().size == 1 and sides_of(last_file(tab)) == ["1", "2", "3", "4"]
+}
+
+test "the file is of the document as it stood, whatever another tab does meanwhile" {
+  tab = save_partway()
+  var theirs = saved_by(tab)
+  theirs.apply(1, :rename("Later"))
+  if each(true, false) { theirs.apply(1, :select_only([1, 4])) } else { theirs.remove(1) }
+  tab.store(:local, "order", json.encode(theirs))
+  wait(1s)
+  expect tab.downloads().map(file => file.name) == ["Untitled.pdf"]
+  expect sides_of(last_file(tab)) == ["1", "2", "3", "4"] and saved_by(tab) == theirs
+}
+
+test "saving can still be canceled after going back to another screen" {
+  tab = save_partway()
+  tab.back()
+  tab.click("Cancel")
+  wait(1s)
+  expect tab.address() == "/?document=1&step=pages" and tab.downloads() == []
 }
