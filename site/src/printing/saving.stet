@@ -16,17 +16,28 @@ type Progress = checking(page: Int) | making(done: Int, sides: Int)
 // The selected pages that have no image that opens, and those whose image is too coarse.
 data Faults { missing: List<PageNumber> = [], blurry: List<PageNumber> = [] }
 
+// All that decides what's in a print file: its plan, and the id of each selected page's image.
+data Edition { plan: Plan, image_ids: List<Text?> }
+
+// What was last saved of each document, by its id. Like the images, this lasts until a reload.
+var saved = Map<Int, Edition>()
+
 // It's none while a question is open, so that there's one dialog at a time.
 var progress: Progress? = none
+
+fn edition_of(document: Document) -> Edition {
+  image_ids = document.pages.selected().map(page => artwork.image_of(document.id, page.number)?.id)
+  Edition { plan: plan_of(document), image_ids }
+}
 
 action save(document: Document) {
   skip if running
 
   // The order and its images may change during any wait, so nothing below looks at them again.
-  plan = plan_of(document)
+  edition = edition_of(document)
   files = artwork.images_of(document.id).map(image => image.file)
 
-  faults = await check_images(document, files, page_area(plan))
+  faults = await check_images(document, files, page_area(edition.plan))
   if not faults.missing.is_empty() {
     await refuse(document.id, faults.missing)
     return
@@ -34,7 +45,7 @@ action save(document: Document) {
 
   if not faults.blurry.is_empty() and not await is_blur_accepted(faults.blurry) { return }
 
-  file = await make_file(plan, files, "{document.title()}.pdf") catch failure {
+  file = await make_file(edition.plan, files, "{document.title()}.pdf") catch failure {
     match failure {
       :unreadable(page) => await refuse(document.id, [page])
       :out_of_memory => toasts.show(
@@ -47,6 +58,7 @@ action save(document: Document) {
   }
 
   Files.download(file)
+  @saved[document.id] = edition
 }
 
 fn check_images(document: Document, files: [File], area: Area) -> Faults {
@@ -99,6 +111,17 @@ pub view SaveButton(document: Document) {
     <button disabled={document.pages.selected().is_empty()} on.click={save(document)}>
       <Icon name={icons.download}/>"Save the print file"
     </button>
+    <div role="status">
+      if @saved.get(document.id) is some(edition) {
+        if edition == edition_of(document) {
+          <div class="notice good"><Icon name={icons.check}/><p>"Print file saved"</p></div>
+        } else {
+          <div class="notice bad">
+            <Icon name={icons.triangle_alert}/><p>"Changed since you saved the print file"</p>
+          </div>
+        }
+      }
+    </div>
   </div>
 }
 

@@ -1,12 +1,17 @@
 import json
-import test_tabs { BrowserTab, becomes_true, css, wait }
+import test_tabs { BrowserTab, css, open_tab, wait }
 import ../rules/document { Change }
-import ../rules/examples { booklet }
+import ../rules/examples { booklet, mended_sample }
 import ../rules/sample { sample_zine }
-import ../visits { open_stored, order_sample, saved_by }
-import ./saves { last_file, order_with, save, scan, scans, sides_of }
+import ../visits { choose, enter, go_to, open_stored, order_sample, saved_by }
+import ./saves { choose_images, last_file, order_with, save, scan, scans, sides_of }
 
 with test_tabs
+
+const is_saved = "Print file saved"
+const has_changed = "Changed since you saved the print file"
+
+fn status(tab: BrowserTab) -> Text { tab.texts(css(".saving .notice")).join(" and ") }
 
 test "with no images nothing is saved, and a button leads to the Pages step" {
   tab = order_sample()
@@ -120,7 +125,7 @@ test "canceling downloads nothing, and the button works again" {
   if each(true, false) { tab.click("Cancel") } else { tab.press("escape") }
   wait(1s)
   expect not tab.is_visible(css("dialog")) and tab.downloads() == []
-  expect tab.is_focused("Save the print file")
+  expect tab.is_focused("Save the print file") and status(tab) == ""
   save(tab)
   expect tab.downloads().size == 1 and sides_of(last_file(tab)) == ["1", "2", "3", "4"]
 }
@@ -134,6 +139,7 @@ test "the file is of the document as it stood, whatever another tab does meanwhi
   wait(1s)
   expect tab.downloads().map(file => file.name) == ["Untitled.pdf"]
   expect sides_of(last_file(tab)) == ["1", "2", "3", "4"] and saved_by(tab) == theirs
+  expect status(tab) == if theirs.documents.is_empty() { "" } else { has_changed }
 }
 
 test "saving can still be canceled after going back to another screen" {
@@ -142,4 +148,80 @@ test "saving can still be canceled after going back to another screen" {
   tab.click("Cancel")
   wait(1s)
   expect tab.address() == "/?document=1&step=pages" and tab.downloads() == []
+}
+
+test "the document says that it's saved until the file would differ" {
+  set_time_limit(120s)
+  tab = order_with(mended_sample(), scans(10))
+  expect status(tab) == ""
+  save(tab)
+  expect status(tab) == is_saved
+
+  enter(tab, "Copies of Night Train Cats", "8")
+  tab.click("Change Night Train Cats")
+  go_to(tab, "Pages")
+  enter(tab, "Title", "Owls")
+  tab.click(css(".basket"))
+  expect status(tab) == is_saved
+
+  tab.click("Change Owls")
+  go_to(tab, "Color")
+  tab.click("Page 4 in color")
+  tab.click(css(".basket"))
+  expect status(tab) == has_changed
+  tab.click("Undo")
+  expect status(tab) == is_saved
+
+  tab.click("Change Owls")
+  go_to(tab, "Pages")
+  choose_images(tab, scans(10, 1100, 100))
+  expect status(tab) == has_changed
+  save(tab)
+  expect status(tab) == is_saved
+  expect tab.downloads().map(file => file.name) == ["Night Train Cats.pdf", "Owls.pdf"]
+
+  tab.click("Add a document")
+  go_to(tab, "Pages")
+  choose_images(tab, scans(2, 1100, 100))
+  expect tab.count(css(".document")) == 2 and tab.has_text(css(".document:first-child"), is_saved)
+  expect status(tab) == is_saved
+}
+
+test "another tab's changes count, and the warning is on the printed slip too" {
+  tab = order_with(booklet(2), scans(2, 1100, 100))
+  save(tab)
+  other = open_tab("/?document=1")
+  choose(other, "A4 paper")
+  tab.set_printing(true)
+  expect status(tab) == has_changed and not tab.is_visible("Save the print file")
+  tab.set_printing(false)
+  other.click("Undo")
+  expect status(tab) == is_saved
+}
+
+test "a save that's refused leaves the warning, and a reload forgets it" {
+  tab = order_with(booklet(2), scans(2, 1100, 100))
+  save(tab)
+  tab.click("Change Untitled")
+  go_to(tab, "Pages")
+  tab.click("Remove my images")
+  tab.click(css(".basket"))
+  save(tab)
+  tab.click("Close")
+  expect status(tab) == has_changed and tab.downloads().size == 1
+  tab.resize(360, 640)
+  expect not tab.overflows_horizontally(css("html"))
+  tab.reload()
+  expect status(tab) == ""
+}
+
+test "saving changes nothing in the order, and is no step to undo" {
+  tab = order_with(booklet(2), scans(2, 1100, 100))
+  for copies in ["2", "3"] { enter(tab, "Copies of Untitled", copies) }
+  tab.click("Undo")
+  before = saved_by(tab)
+  save(tab)
+  expect status(tab) == is_saved and saved_by(tab) == before and tab.is_enabled("Redo")
+  tab.click("Undo")
+  expect tab.value("Copies of Untitled") == "1" and tab.is_disabled("Undo")
 }
