@@ -6,9 +6,13 @@ import widgets/toasts
 import ./checkout { Checkout }
 import ./editor { Editor, Step }
 import ./order
+import ./printing/darkroom
 import ./printing/saving { SavingDialog }
 import ./welcome { Welcome }
 import ./words { yen }
+
+// Only a print file that was finished is ever downloaded.
+claim before Files.download(file) { darkroom.make_file returned file }
 
 view Kiosk(children: view()) {
   // The focus comes here when the control that had it goes.

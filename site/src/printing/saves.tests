@@ -7,7 +7,9 @@ import ./bitmaps { Color, png, row_of }
 
 // Page n's image is a brown whose green, and whose gray, are n twenties and less than one more.
 pub fn scan(page: Int, width: Int = 1820, height: Int = 2570) -> List<u8> {
-  png(width, height, [Color { red: u8(20 * page + 40), green: u8(20 * page), blue: u8(20 * page - 20) }])
+  png(width, height, [
+    Color { red: u8(20 * page + 40), green: u8(20 * page), blue: u8(20 * page - 20) },
+  ])
 }
 
 pub fn scans(count: Int, width: Int = 1820, height: Int = 2570) -> List<List<u8>> {

@@ -11,6 +11,7 @@
   font-variant-numeric: tabular-nums;
 }
 
+.working button { margin: 0 }
 progress { width: 100% }
 
 @media (width < 38rem) {

@@ -1,12 +1,12 @@
 // What goes on each page of a document's print file. With the same images, two documents make the
 // same file just when they have the same plan.
 import ./document { Document }
-import ./layout { Slot }
+import ./layout { Slot, lay_out, only_selected_pages_are_placed }
 import ./pages { Page, PageNumber }
 import ./paper { Paper }
 import ./pictures { Split, is_seen_whole, splits }
-import ./price { bill, side_yen }
-import ./sheets { printed_sides }
+import ./price { bill, printed_sides_are_billed, side_yen }
+import ./sheets { printed_sides, sides_hold_the_book }
 
 // A gray pixel is one number, so it has no way to hold a color.
 pub table Ink | channels: Int | color_space: Str {
@@ -40,6 +40,14 @@ pub fn plan_of(document: Document) -> Plan {
 
   is_booklet = document.folding == :booklet
   found = splits(document)
+  proof printed_sides_are_billed(document)
+  proof sides_hold_the_book(document)
+  prove every at, slot in lay_out(document) {
+    stands_for(imprint_of(slot, is_booklet, found), slot, document)
+  } by {
+    only_selected_pages_are_placed(document, at)
+  }
+
   sides =
     printed_sides(document).map(side => side.slots.map(slot => imprint_of(slot, is_booklet, found)))
   Plan { paper: document.paper, is_booklet, sides }

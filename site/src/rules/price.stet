@@ -64,6 +64,23 @@ pub fn total_yen(documents: [Document]) -> Int {
   documents.sum(document => bill(document).yen)
 }
 
+// The sides that are printed are those that the bill counts, in each ink.
+pub proof fn printed_sides_are_billed(document: Document) {
+  spec sides = printed_sides(document)
+  claim sides.size == bill(document).color_sides + bill(document).mono_sides
+  claim sides.count(is_color) == bill(document).color_sides
+
+  sides_are_counted(impose(document))
+}
+
+proof fn sides_are_counted(sheets: [Sheet]) {
+  spec sides = sheets.flat_map(sheet => sheet.sides())
+  claim sides.size == sheets.sum(side_count)
+    and sides.count(is_color) == sheets.sum(sides_with_color)
+
+  if sheets.size > 0 { sides_are_counted(sheets[..sheets.size - 1]) }
+}
+
 // The pages whose sides already cost the color price.
 pub fn free_to_color(document: Document) -> List<Int> {
   color_sides = printed_sides(document).filter(is_color)

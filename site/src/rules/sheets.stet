@@ -50,7 +50,36 @@ pub fn impose(document: Document) -> List<Sheet> {
 pub fn printed_sides(document: Document) -> List<Side> {
   claim as_stacked(result, document.folding) == impose(document)
 
-  impose(document).flat_map(sheet => sheet.sides())
+  sheets = impose(document)
+  proof sides_stack_up(sheets, document.folding)
+  sheets.flat_map(sheet => sheet.sides())
+}
+
+proof fn sides_stack_up(sheets: [Sheet], folding: Folding) {
+  require every sheet in sheets { folding_of(sheet) == folding }
+  claim as_stacked(sheets.flat_map(sheet => sheet.sides()), folding) == sheets
+
+  if sheets.size > 0 {
+    sides_stack_up(sheets[1..], folding)
+    prove sheets.flat_map(sheet => sheet.sides())
+      == sheets[0].sides() + sheets[1..].flat_map(sheet => sheet.sides())
+  }
+}
+
+pub proof fn sides_hold_the_book(document: Document) {
+  claim every side in printed_sides(document) {
+    every slot in side.slots { lay_out(document).has(slot) }
+  }
+
+  sides_are_read(impose(document), document.spine)
+}
+
+proof fn sides_are_read(sheets: [Sheet], spine: Spine) {
+  claim every side in sheets.flat_map(sheet => sheet.sides()) {
+    every slot in side.slots { as_read(sheets, spine).has(slot) }
+  }
+
+  if sheets.size > 0 { sides_are_read(sheets[1..], spine) }
 }
 
 // The outer sheet has the first two pages and the last two, and the rest are a booklet inside it.
