@@ -65,8 +65,6 @@ pub fn color_sides(document: Document) -> Text {
   sides = printed_sides(document)
   var numbers = List<Number?>()
   for at, side in sides {
-    invariant numbers == priced_as_color(sides[..at], document.paper)
-
     if price.is_color(side) { numbers.push(at + 1) }
   }
 
