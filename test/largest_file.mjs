@@ -184,6 +184,13 @@ try {
   const wanted = Array.from({ length: 62 }, (_, i) => i % 2 ? `${book[123 - i]} ${book[i]}` : `${book[i]} ${book[123 - i]}`)
   assert.deepEqual(wanted.slice(0, 5), ["1 120c", "_ _", "2 _", "_ 3", "4 119c"])
   assert.deepEqual(sides_of(file), wanted)
+
+  // An image that goes from the disk after it has been checked stops the file.
+  await click("Save the print file")
+  await until(async () => await sides_done() >= 1)
+  fs.rmSync(path.join(folder, "p20.png"))
+  await until(async () => (await text()).includes("There's no image that opens for page 20."))
+  assert.deepEqual(fs.readdirSync(downloads), ["Night Train Cats.pdf"])
 } finally {
   sessionId = undefined
   send("Browser.close")

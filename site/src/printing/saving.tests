@@ -8,6 +8,7 @@ import ./saves { choose_images, last_file, order_with, save, scan, scans, sides_
 
 with test_tabs
 
+const photo: [u8] = embed "turned.jpg"
 const is_saved = "Print file saved"
 const has_changed = "Changed since you saved the print file"
 
@@ -37,7 +38,8 @@ test "pages whose images are missing or won't open are named together, and can b
 
 test "an image that's cut short or empty doesn't count as opening" {
   whole = scan(2)
-  tab = order_with(booklet(2), [scan(1), whole[..each(0, whole.size / 2)].list()])
+  broken = each(whole[..0].list(), whole[..whole.size / 2].list(), photo[..photo.size - 6].list())
+  tab = order_with(booklet(2), [scan(1), broken])
   save(tab)
   expect tab.has_text(css("dialog"), "for page 2.")
   tab.click("Close")
