@@ -1,4 +1,4 @@
-import test_tabs { css }
+import test_tabs { css, wait }
 import ../rules/examples { booklet, handout, mended_sample }
 import ../rules/sample { sample_zine }
 import ./saves { last_file, order_with, page_in, reach_of, save, scans, sides_of }
@@ -104,6 +104,8 @@ test "an image that's finer than 400 dpi is reduced to that, with no seams" {
 test "a photo that a phone marked as turned is upright, as it is on the screen" {
   tab = order_with(booklet(1), [turned_photo])
   save(tab)
+  tab.click("Save anyway")
+  wait(1s)
   print = last_file(tab)[0].prints[0]
   expect (print.width, print.height, print.reach()) == (32, 48, "8.7 173.3 5.0 252.0")
   corners = [0, 47].flat_map(y => [0, 31].map(x => row_of(print, y)[x][0] < 128))
