@@ -17,6 +17,8 @@ pub data Document {
   // Whether the blanks that fill up the last sheet go before the last page, and not after it.
   has_back_cover: Bool = false,
   copies: Copies = 1,
+  // Whether the print file leaves out the blank sides that it can. See `printed_sides`.
+  skips_blank_sides: Bool = false,
 }
 
 pub type Change =
@@ -36,6 +38,7 @@ pub type Change =
   | set_folding(Folding)
   | set_spine(Spine)
   | set_copies(Copies)
+  | set_skipping(Bool)
 
 pub fn Document.apply(edit self, change: Change) {
   claim is_outcome(change, old self, self)
@@ -58,6 +61,7 @@ pub fn Document.apply(edit self, change: Change) {
     :set_folding(folding) => @folding = folding
     :set_spine(spine) => @spine = spine
     :set_copies(copies) => @copies = copies
+    :set_skipping(skips_blank_sides) => @skips_blank_sides = skips_blank_sides
   }
 }
 

@@ -24,6 +24,18 @@ pub fn handout() -> Document {
   ])
 }
 
+// Three pages on flat two-sided A4, with page 3 in color, and 30 copies. Its last side is blank.
+pub fn class_notes() -> Document {
+  booklet(3, [:set_folding(:two_sided), :set_paper(:a4), :set_color(3, true), :set_copies(30)])
+}
+
+// Ten copies of two color pages, which are the front and the back. Its inside is blank.
+pub fn card() -> Document {
+  booklet(2, [:set_all_color(true), :set_back_cover(true), :set_copies(10)])
+}
+
+pub fn skipping(document: Document) -> Document { document.after(:set_skipping(true)) }
+
 pub data Marks { is_left_out: Bool, is_color: Bool, blanks: BlankCount }
 pub type FileMarks = List<Marks> where 1 <= it.size <= 9
 

@@ -37,7 +37,33 @@ pub spec fn as_printed(sides: [Side]) -> Sheet? {
 // one-sided, it prints every second side on the back of the one before.
 pub spec fn as_stacked(sides: [Side], folding: Folding) -> [Sheet] {
   per_sheet = if folding == :one_sided { 1 } else { 2 }
-  if sides.size < per_sheet { return [] }
+  if sides.size < per_sheet { return with_white_back(sides) }
   sheet = as_printed(sides[..per_sheet]) else return []
   [sheet] + as_stacked(sides[per_sheet..], folding)
+}
+
+// A side that's left over at the end gets a sheet of its own, whose back stays white.
+spec fn with_white_back(sides: [Side]) -> [Sheet] {
+  white = Slot.filler
+  match sides.map(side => side.slots) {
+    [[left, right]] => [Sheet.folded(Halves { left, right }, Halves { left: white, right: white })]
+    [[front]] => [Sheet.two_sided(front, white)]
+    else => []
+  }
+}
+
+// On paper, a blank can't be told from a filler.
+pub spec fn as_seen(sheet: Sheet) -> Sheet {
+  match sheet {
+    :folded(outside, inside) => :folded(
+      Halves { left: whitened(outside.left), right: whitened(outside.right) },
+      Halves { left: whitened(inside.left), right: whitened(inside.right) },
+    )
+    :two_sided(front, back) => :two_sided(whitened(front), whitened(back))
+    :one_sided(front) => :one_sided(whitened(front))
+  }
+}
+
+spec fn whitened(slot: Slot) -> Slot {
+  if slot is :page(_) { slot } else { :filler }
 }

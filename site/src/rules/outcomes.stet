@@ -17,6 +17,7 @@ pub spec fn is_outcome(change: Change, before: Document, after: Document) -> Boo
     :set_spine(spine) => after == Document { ..before, spine }
     :set_copies(copies) => after == Document { ..before, copies }
     :set_back_cover(has_back_cover) => after == Document { ..before, has_back_cover }
+    :set_skipping(skips_blank_sides) => after == Document { ..before, skips_blank_sides }
     :resize(count) => after == repaged and is_resized(were, are, count)
     :lengthen(count) => after == repaged and is_lengthened(were, are, count)
     :join_pictures => is_realigned(were, are)

@@ -5,7 +5,7 @@ import ./layout { Slot, lay_out, only_selected_pages_are_placed }
 import ./pages { Page, PageNumber }
 import ./paper { Paper }
 import ./pictures { Split, is_seen_whole, splits }
-import ./price { bill, printed_sides_are_billed, side_yen }
+import ./price { bill, side_yen }
 import ./sheets { printed_sides, sides_hold_the_book }
 
 // A gray pixel is one number, so it has no way to hold a color.
@@ -40,7 +40,6 @@ pub fn plan_of(document: Document) -> Plan {
 
   is_booklet = document.folding == :booklet
   found = splits(document)
-  proof printed_sides_are_billed(document)
   proof sides_hold_the_book(document)
   prove every at, slot in lay_out(document) {
     stands_for(imprint_of(slot, is_booklet, found), slot, document)

@@ -1,5 +1,8 @@
 import ./document { Change }
-import ./examples { booklet, handout, mended_sample }
+import ./examples {
+  FileMarks, booklet, card, class_notes, handout, marked_booklet, mended_sample, skipping,
+}
+import ./paper { Folding }
 import ./sample { sample_zine }
 
 // Writes the sides as the ticket does, with "_" for white.
@@ -27,6 +30,51 @@ test "a booklet has both sides of each sheet, with either spine" {
 test "flat sheets have a side for each page, and one-sided ones no blanks" {
   expect sides_of(handout()) == ["1", "3", "_", "4", "5", "_"]
   expect sides_of(handout().after(:set_folding(:one_sided))) == ["1", "3", "4", "5"]
+}
+
+test "a blank last side is skipped, and one that's half white isn't" {
+  expect sides_of(class_notes()) == ["1", "2", "3", "_"]
+  expect sides_of(skipping(class_notes())) == ["1", "2", "3"]
+  expect sides_of(card()) == ["1 2", "_ _"]
+  expect sides_of(skipping(card())) == ["1 2"]
+  expect sides_of(skipping(booklet(2))) == ["1 _", "_ 2"]
+  expect plan_of(skipping(mended_sample())) == plan_of(mended_sample())
+}
+
+test "a blank side stays if the book would come out wrong without it" {
+  // Page 4 would be on the front of its sheet.
+  expect sides_of(skipping(handout())) == ["1", "3", "_", "4", "5"]
+
+  // Pages 2 and 5 would be on the back of the cover.
+  expect sides_of(skipping(booklet(6, [:set_back_cover(true), :set_blanks_before(2, 1)])))
+    == ["1 6", "_ _", "2 5", "4 3"]
+
+  // The book would be a sheet short.
+  expect sides_of(skipping(card().after(:set_blanks_before(2, 3)))) == ["1 2", "_ _", "_ _"]
+  expect sides_of(skipping(booklet(4, [:set_folding(:two_sided), :set_blanks_before(3, 2)])))
+    == ["1", "2", "_", "_", "3", "4"]
+}
+
+// The sheets that a machine makes of a file, each with its front and then its back.
+fn run_off(file: [Text], folding: Folding) -> List<Text> {
+  if folding == :one_sided { return file.list() }
+  white: Text = if folding == :booklet { "_ _" } else { "_" }
+  file.chunks(2).map(sheet => "{sheet[0]} / {sheet.get(1) else white}")
+}
+
+test "skipping gives the same sheets, and leaves no side that they could do without" (
+  file: FileMarks,
+  folding: Folding,
+  has_back_cover: Bool,
+) {
+  document = Document { ..marked_booklet(file), folding, has_back_cover }
+  (sheets, sides) = (run_off(sides_of(document), folding), sides_of(skipping(document)))
+  expect run_off(sides, folding) == sheets
+  for from in 0..sides.size {
+    for to in from + 1..=sides.size {
+      expect run_off(sides[..from] + sides[to..], folding) != sheets
+    }
+  }
 }
 
 test "a page is gray unless it's marked, even beside a color page" {

@@ -3,7 +3,7 @@ import ./document { Document }
 import ./folded { as_read }
 import ./layout { Slot, pages_in, placed_count }
 import ./paper { Paper, Spine }
-import ./sheets { Sheet, Side, impose, printed_sides }
+import ./sheets { Sheet, Side, impose, printed_sides, skipped_count }
 
 // The counts are for one copy, and `yen` is for all of the copies.
 pub data Bill { sheets: Int, color_sides: Int, mono_sides: Int, yen: Int }
@@ -14,7 +14,7 @@ pub fn is_color(side: Side) -> Bool {
   side.slots.any(slot => slot is :page(page) and page.is_color)
 }
 
-// A blank side still goes through the printer, so it costs as much as a black and white one.
+// A blank side that's printed costs as much as a black and white one.
 pub fn side_yen(side: Side, paper: Paper) -> Int {
   claim result == if color_pages(side.slots) > 0 { paper.color_yen } else { paper.mono_yen }
 
@@ -22,17 +22,20 @@ pub fn side_yen(side: Side, paper: Paper) -> Int {
 }
 
 pub fn bill(document: Document) -> Bill {
-  spec printed = impose(document)
-  claim result.sheets == printed.size
-  claim result.color_sides == printed.sum(sides_with_color)
-  claim result.color_sides + result.mono_sides == printed.sum(side_count)
+  spec sheets = impose(document)
+  spec printed = printed_sides(document)
+  claim result.sheets == sheets.size
+  claim result.color_sides == sheets.sum(sides_with_color)
+  claim result.color_sides + result.mono_sides == sheets.sum(side_count) - skipped_count(document)
   claim result.yen
     == document.copies * (
       result.color_sides * document.paper.color_yen + result.mono_sides * document.paper.mono_yen
     )
 
-  // The prices that are shown on the sides add up to the bill.
-  claim result.yen == document.copies * printed.sum(sheet => sheet_yen(sheet, document.paper))
+  // It's for just the sides that are printed, and the prices that are shown on them add up to it.
+  claim result.color_sides + result.mono_sides == printed.size
+  claim result.color_sides == printed.count(is_color)
+  claim result.yen == document.copies * printed.sum(side => side_yen(side, document.paper))
 
   // Coins can pay it exactly.
   claim result.yen >= 0 and result.yen % 10 == 0
@@ -43,34 +46,23 @@ pub fn bill(document: Document) -> Bill {
   // Nobody pays for more color sides than they have color pages.
   claim result.color_sides <= document.pages.selected().count(page => page.is_color)
 
-  sheets = impose(document)
-  var color_sides = 0, mono_sides = 0
-  for sheet in sheets {
-    sides = sheet.sides()
-    color_sides += sides.count(is_color)
-    mono_sides += sides.count(side => not is_color(side))
-  }
+  sides = printed_sides(document)
+  color_sides = sides.count(is_color)
+  mono_sides = sides.size - color_sides
+  sheet_count = if document.folding == :one_sided { sides.size } else { sides.size.ceil_div(2) }
 
-  proof sides_add_up(sheets, document.paper)
+  proof sides_add_up(sides, document.paper)
+  proof sides_are_counted(sheets)
   proof color_sides_are_needed(sheets, document.spine)
   proof blanks_have_no_color(as_read(sheets, document.spine))
   one_copy = color_sides * document.paper.color_yen + mono_sides * document.paper.mono_yen
-  Bill { sheets: sheets.size, color_sides, mono_sides, yen: document.copies * one_copy }
+  Bill { sheets: sheet_count, color_sides, mono_sides, yen: document.copies * one_copy }
 }
 
 pub fn total_yen(documents: [Document]) -> Int {
   claim result >= 0 and result % 10 == 0
 
   documents.sum(document => bill(document).yen)
-}
-
-// The sides that are printed are those that the bill counts, in each ink.
-pub proof fn printed_sides_are_billed(document: Document) {
-  spec sides = printed_sides(document)
-  claim sides.size == bill(document).color_sides + bill(document).mono_sides
-  claim sides.count(is_color) == bill(document).color_sides
-
-  sides_are_counted(impose(document))
 }
 
 proof fn sides_are_counted(sheets: [Sheet]) {
@@ -104,16 +96,12 @@ spec fn sides_with_color(sheet: Sheet) -> Int {
   }
 }
 
-spec fn sheet_yen(sheet: Sheet, paper: Paper) -> Int {
-  sheet.sides().sum(side => side_yen(side, paper))
-}
+proof fn sides_add_up(sides: [Side], paper: Paper) {
+  spec color_sides = sides.count(is_color)
+  claim sides.sum(side => side_yen(side, paper))
+    == color_sides * paper.color_yen + (sides.size - color_sides) * paper.mono_yen
 
-proof fn sides_add_up(sheets: [Sheet], paper: Paper) {
-  spec color_sides = sheets.sum(sides_with_color)
-  claim sheets.sum(sheet => sheet_yen(sheet, paper))
-    == color_sides * paper.color_yen + (sheets.sum(side_count) - color_sides) * paper.mono_yen
-
-  if sheets.size > 0 { sides_add_up(sheets[1..], paper) }
+  if sides.size > 0 { sides_add_up(sides[1..], paper) }
 }
 
 proof fn color_sides_are_needed(sheets: [Sheet], spine: Spine) {

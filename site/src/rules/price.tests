@@ -1,5 +1,5 @@
 import ./document { Change }
-import ./examples { booklet }
+import ./examples { booklet, card, class_notes, skipping }
 import ./pages { PageNumber }
 import ./paper { Folding }
 
@@ -21,6 +21,16 @@ test "color costs more on A3, and copies multiply the price" {
 test "a blank side is charged, but the back of a one-sided sheet isn't" {
   expect bill(booklet(3, [:set_folding(:two_sided)])).yen == 40
   expect bill(booklet(3, [:set_folding(:one_sided)])).yen == 30
+}
+
+test "a skipped side costs nothing, and its sheet still counts" {
+  expect bill(class_notes()) == Bill { sheets: 2, color_sides: 1, mono_sides: 3, yen: 2400 }
+  expect bill(skipping(class_notes()))
+    == Bill { sheets: 2, color_sides: 1, mono_sides: 2, yen: 2100 }
+  expect bill(card()) == Bill { sheets: 1, color_sides: 1, mono_sides: 1, yen: 600 }
+  expect bill(skipping(card())) == Bill { sheets: 1, color_sides: 1, mono_sides: 0, yen: 500 }
+  expect bill(skipping(booklet(1, [:select_only([])])))
+    == Bill { sheets: 0, color_sides: 0, mono_sides: 0, yen: 0 }
 }
 
 expect total_yen([]) == 0

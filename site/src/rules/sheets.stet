@@ -1,6 +1,6 @@
 // Arranges a book's pages on the sheets that come out of the machine.
 import ./document { Document }
-import ./folded { as_printed, as_read, as_stacked }
+import ./folded { as_printed, as_read, as_seen, as_stacked }
 import ./layout { Slot, lay_out, pages_in }
 import ./paper { Folding, Spine }
 
@@ -14,6 +14,12 @@ pub type Sheet =
 
 // What one pass through the printer puts on the paper, from left to right.
 pub data Side { slots: List<Slot> }
+
+pub fn Side.is_blank(self) -> Bool {
+  claim result == every slot in @slots { slot is :blank(_) | :filler }
+
+  not @slots.any(slot => slot is :page(_))
+}
 
 pub fn Sheet.sides(self) -> List<Side> {
   claim as_printed(result) == self
@@ -46,13 +52,39 @@ pub fn impose(document: Document) -> List<Sheet> {
   }
 }
 
-// The sides of one copy, in the order that they're printed.
-pub fn printed_sides(document: Document) -> List<Side> {
+// Every side of one copy, in order.
+pub fn all_sides(document: Document) -> List<Side> {
   claim as_stacked(result, document.folding) == impose(document)
 
   sheets = impose(document)
   proof sides_stack_up(sheets, document.folding)
   sheets.flat_map(sheet => sheet.sides())
+}
+
+// The sides that are in the print file, and are paid for. Only the last side can be skipped.
+// Without any other, the machine would print the later ones in the wrong places, or leave out a
+// sheet.
+pub fn printed_sides(document: Document) -> List<Side> {
+  spec all = all_sides(document)
+  claim result == all[..all.size - skipped_count(document)]
+
+  // Skipping moves no page, and loses no page or sheet.
+  claim as_stacked(result, document.folding).map(as_seen) == impose(document).map(as_seen)
+
+  var sides = all_sides(document)
+  if document.skips_blank_sides and sides.last() is some(last) and last.is_blank() {
+    sides.truncate(sides.size - 1)
+  }
+
+  sides
+}
+
+pub spec fn skipped_count(document: Document) -> Int {
+  if document.skips_blank_sides and all_sides(document) is [.., last] and last.is_blank() {
+    1
+  } else {
+    0
+  }
 }
 
 proof fn sides_stack_up(sheets: [Sheet], folding: Folding) {
