@@ -35,6 +35,17 @@ html, body { background: var(--counter) }
   box-shadow: 0 0 0 1px var(--border);
 }
 
+/* A panel that's a switch and its label. */
+.setting {
+  display: flex;
+  gap: 0.8rem;
+  align-items: center;
+  padding: 0.8rem 0.9rem;
+  font-size: 0.92rem;
+}
+
+.setting input { min-height: 0 }
+
 h1, h2, h3, p { margin: 0 }
 h1 { font-size: clamp(1.3rem, 3vw, 1.75rem) }
 

@@ -79,7 +79,7 @@ view StepBody(step: Step, document: Document, on.change: Change) {
     :color => <ColorStep document={document} on.change={on.change(value)}/>
     :pictures => <FacingStep document={document} on.change={on.change(value)}/>
     :blanks => <BlanksStep document={document} on.change={on.change(value)}/>
-    :sheets => <TrayStep document={document}/>
+    :sheets => <TrayStep document={document} on.change={on.change(value)}/>
     :review => <ReviewStep document={document} on.mend={open(document.id, :blanks)}/>
   }
 }

@@ -45,9 +45,19 @@ test "the openings, the sheets, their prices and the review all show the same bo
   spine: Spine,
   paper: Paper,
   has_back_cover: Bool,
+  skips_blank_sides: Bool,
 ) {
   set_time_limit(120s)
-  document = Document { ..marked_booklet(file), folding, spine, paper, has_back_cover, copies: 3 }
+  document = Document {
+    ..marked_booklet(file),
+    folding,
+    spine,
+    paper,
+    has_back_cover,
+    skips_blank_sides,
+    copies: 3,
+  }
+
   book = expected_book(file, folding, has_back_cover)
   tab = open_stored(document)
   go_to(tab, "Blanks")
@@ -57,15 +67,23 @@ test "the openings, the sheets, their prices and the review all show the same bo
   sides = expected_sides(book, folding, spine)
   expect tab.texts(css(".side .folio")) == sides.flat_map(side => side)
   color_yen = if paper == :a3 { 80 } else { 50 }
-  rates = sides.map(
+  var rates = sides.map(
     side => if side.any(label => label.to_int() is some(number) and file[number - 1].is_color) {
       color_yen
     } else {
       10
     }
   )
-  expect tab.texts(css(".rate"))
-    == rates.map(rate => if rate == 10 { "B&W ¥10" } else { "Color ¥{rate}" })
+  if skips_blank_sides and sides is [.., last] and last.all(label => label.to_int() is none) {
+    rates[rates.size - 1] = 0
+  }
+
+  expect tab.texts(css(".rate")) == rates.map(rate => match rate {
+    0 => "Skipped"
+    10 => "B&W ¥10"
+    else => "Color ¥{rate}"
+  })
+
   expect meter(tab)[3] == yen(3 * rates.sum())
 
   go_to(tab, "Review")

@@ -50,6 +50,8 @@ pub fn go_to(tab: BrowserTab, step: Str) { tab.click(css(".step-name", text: ste
 
 pub fn choose(tab: BrowserTab, title: Str) { tab.click(css(".choice strong", text: title)) }
 
+pub const skip_switch = "Skip blank sides in the print file"
+
 // Drags across the book.
 pub fn swipe(tab: BrowserTab, from: F64, to: F64) {
   tab.point_at(css(".stage"), from, 100.0)

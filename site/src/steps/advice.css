@@ -36,13 +36,3 @@
   background: var(--yellow);
   color: var(--ink);
 }
-
-.back-cover {
-  display: flex;
-  gap: 0.8rem;
-  align-items: center;
-  padding: 0.8rem 0.9rem;
-  font-size: 0.92rem;
-}
-
-.back-cover input { min-height: 0 }

@@ -52,7 +52,7 @@ pub view Advice(document: Document, found: [Split], helpful: [Offer], on.change:
       </button>
     }
     if document.folding != :one_sided and document.pages.selected() is [_, .., last] {
-      <label class="panel back-cover">
+      <label class="panel setting back-cover">
         <input
           type="checkbox"
           role="switch"

@@ -79,3 +79,8 @@ figcaption {
 }
 
 .color { background: var(--rainbow) }
+
+.skipped {
+  background: #0a7366;
+  color: white;
+}

@@ -1,17 +1,34 @@
 // The step that shows the sheets as they come out of the machine.
 import ../paper/face { Face }
-import ../rules/document { Document }
+import ../rules/document { Change, Document }
 import ../rules/paper { Folding }
 import ../rules/price { is_color, side_yen }
-import ../rules/sheets { Side, impose }
+import ../rules/sheets { Side, impose, printed_sides }
 import ../words { assembly, yen }
 
-pub view TrayStep(document: Document) {
+pub view TrayStep(document: Document, on.change: Change) {
   live sheets = impose(document)
+  live printed = printed_sides(document)
 
   <p class="lead">
     "Each copy is {@sheets.size.with_noun("sheet", "sheets")} of {document.paper.label}. {assembly(document)}"
   </p>
+  if document.folding != :one_sided {
+    <label class="panel setting">
+      <input
+        type="checkbox"
+        role="switch"
+        checked={document.skips_blank_sides}
+        on.change={on.change(:set_skipping(checked))}
+      />
+      <span>"Skip blank sides in the print file"</span>
+    </label>
+  }
+  if document.skips_blank_sides and @printed.any(side => side.is_blank()) {
+    <p class="lead kept" role="status">
+      "Only the back of the last sheet can be left out. Any other blank side stays in the file at {yen(document.paper.mono_yen)}, or the machine would put your pages in the wrong places, or miss a sheet."
+    </p>
+  }
   <ol class="tray {document.folding.name}">
     for index, sheet in @sheets key index {
       <li class="sheet">
@@ -19,8 +36,14 @@ pub view TrayStep(document: Document) {
           <h2>"Sheet {index + 1}"</h2>
           if document.folding == :booklet { <Nest index={index} count={@sheets.size}/> }
         </header>
-        for i, side in sheet.sides() key i {
-          <PrintedSide side={side} name={side_name(document.folding, i)} document={document}/>
+        sides = sheet.sides()
+        for i, side in sides key i {
+          <SheetSide
+            side={side}
+            name={side_name(document.folding, i)}
+            is_skipped={index * sides.size + i >= @printed.size}
+            document={document}
+          />
         }
       </li>
     }
@@ -34,16 +57,20 @@ table side_name(folding: Folding, index: Int) -> Str {
   _        | _ => "Back"
 }
 
-view PrintedSide(side: Side, name: Str, document: Document) {
+view SheetSide(side: Side, name: Str, is_skipped: Bool, document: Document) {
   <figure class="side">
     <div class="paper" class.creased={side.slots.size == 2}>
       for i, slot in side.slots key i { <Face slot={slot} document={document}/> }
     </div>
     <figcaption>
       "{name} "
-      <span class="rate" class.color={is_color(side)}>
-        "{if is_color(side) { "Color" } else { "B&W" }} {yen(side_yen(side, document.paper))}"
-      </span>
+      if is_skipped {
+        <span class="rate skipped">"Skipped"</span>
+      } else {
+        <span class="rate" class.color={is_color(side)}>
+          "{if is_color(side) { "Color" } else { "B&W" }} {yen(side_yen(side, document.paper))}"
+        </span>
+      }
     </figcaption>
   </figure>
 }
