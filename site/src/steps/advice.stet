@@ -10,6 +10,7 @@ import ../words { explain_split, picture_name, yen }
 const warnings_shown = 3
 
 pub const cover_warning = "The front cover will be blank"
+const skipping_reason = "Skips a blank side"
 
 pub view Advice(document: Document, found: [Split], helpful: [Offer], on.change: Change) {
   <aside class="advice">
@@ -84,12 +85,18 @@ fn describe(change: Change, document: Document) -> Text {
 }
 
 fn benefit(offer: Offer, document: Document) -> Text {
-  match offer.joins[..] {
-    [] if bill(document.after(offer.change)).sheets < bill(document).sheets => "Needs less paper"
-    [] => "Needs fewer color sides"
+  (before, after) = (bill(document), bill(document.after(offer.change)))
+  saves_paper = after.sheets < before.sheets
+  only_skips = offer.extra_yen < 0 and not saves_paper and after.color_sides >= before.color_sides
+  joins: Text = match offer.joins[..] {
+    [] if only_skips => return skipping_reason
+    [] if saves_paper => return "Needs less paper"
+    [] => return "Needs fewer color sides"
     [first] => "Joins {picture_name(first)}"
     else => "Joins {offer.joins.size} pictures"
   }
+
+  if only_skips { "{joins} · {skipping_reason}" } else { joins }
 }
 
 fn difference(extra: Int) -> Text {

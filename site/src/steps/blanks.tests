@@ -1,5 +1,5 @@
 import test_tabs { BrowserTab, css }
-import ../rules/examples { FileMarks, booklet, marked_booklet }
+import ../rules/examples { FileMarks, booklet, marked_booklet, skipping }
 import ../rules/paper { Folding }
 import ../visits { choose, go_to, meter, open_new, open_sample, open_stored }
 
@@ -137,6 +137,35 @@ fn open_blanks(document: Document) -> BrowserTab {
 }
 
 fn offers_for(document: Document) -> List<Text> { open_blanks(document).texts(css(".offer")) }
+
+test "an offer that saves only by a skipped side says so, and needs the switch" {
+  expect offers_for(booklet(2)) == []
+  tab = open_blanks(skipping(booklet(2)))
+  expect meter(tab)[3] == "¥20"
+  expect tab.texts(css(".offer"))
+    == ["Make the last page the back cover Skips a blank side Save ¥10"]
+  tab.click(css(".offer"))
+  expect book(tab) == "1 filler filler 2" and meter(tab)[3] == "¥10"
+}
+
+test "an offer that saves color or paper too keeps that as its reason" {
+  expect offers_for(skipping(booklet(2, [:set_all_color(true)])))
+    == ["Make the last page the back cover Needs fewer color sides Save ¥50"]
+  expect offers_for(skipping(booklet(2, [:set_folding(:two_sided), :set_blanks_before(2, 1)])))
+    == ["Take out a blank before page 2 Needs less paper Save ¥10"]
+}
+
+test "an offer that joins a picture and skips a side says both" {
+  flat = booklet(3, [:set_folding(:two_sided), :pair(2), :set_blanks_before(3, 1)])
+  expect offers_for(flat) == ["Take out a blank before page 3 Joins pages 2–3 Same price"]
+  expect offers_for(skipping(flat))
+    == ["Take out a blank before page 3 Joins pages 2–3 · Skips a blank side Save ¥10"]
+}
+
+test "an offer that fills a skipped side says what that costs" {
+  expect offers_for(skipping(booklet(5, [:set_folding(:two_sided), :pair(3)])))[0]
+    == "Put a blank before page 2 Joins pages 3–4 +¥10"
+}
 
 test "an offer that blanks the front cover says so" {
   expect offers_for(booklet(7, [:pair(1)]))
