@@ -1,9 +1,10 @@
 import json
 import test_tabs { BrowserTab, css, open_tab, wait }
 import ../rules/document { Change }
-import ../rules/examples { booklet, mended_sample }
+import ../rules/examples { booklet, card, class_notes, mended_sample, skipping }
 import ../rules/sample { sample_zine }
-import ../visits { choose, enter, go_to, open_stored, order_sample, saved_by }
+import ../visits { choose, enter, go_to, open_stored, order_sample, saved_by, skip_switch }
+import ./bitmaps { Color, png }
 import ./saves { choose_images, last_file, order_with, save, scan, scans, sides_of }
 
 with test_tabs
@@ -226,4 +227,100 @@ test "saving changes nothing in the order, and is no step to undo" {
   expect status(tab) == is_saved and saved_by(tab) == before and tab.is_enabled("Redo")
   tab.click("Undo")
   expect tab.value("Copies of Untitled") == "1" and tab.is_disabled("Undo")
+}
+
+// Presses the first document's switch, and comes back to the order.
+fn flip_switch(tab: BrowserTab) {
+  tab.click(css(".document:first-child .tools button:first-child"))
+  go_to(tab, "Sheets")
+  tab.click(skip_switch)
+  tab.click(css(".basket"))
+}
+
+fn saved_sides(tab: BrowserTab) -> List<Text> {
+  save(tab)
+  sides_of(last_file(tab))
+}
+
+test "a skipped side is left out of the file" {
+  set_time_limit(120s)
+  (document, whole) = each((class_notes(), "1, 2, 3, _"), (card(), "1 2, _ _"))
+  tab = order_with(document, scans(document.pages.count(), 1200, 100))
+  expect saved_sides(tab).join(", ") == whole
+  flip_switch(tab)
+  expect saved_sides(tab).join(", ") == whole.cut_last(',').0
+}
+
+test "taking the offer to skip a side leaves a file of one side" {
+  tab = order_with(skipping(booklet(2)), scans(2, 1100, 100))
+  expect saved_sides(tab) == ["1 _", "_ 2"]
+  tab.click("Change Untitled")
+  go_to(tab, "Blanks")
+  tab.click(css(".offer"))
+  tab.click(css(".basket"))
+  expect saved_sides(tab) == ["1 2"] and tab.texts(css(".total strong")) == ["¥10"]
+}
+
+test "a page whose image is all white isn't skipped" {
+  white = png(1200, 100, [Color { red: 255, green: 255, blue: 255 }])
+  document = skipping(booklet(4, [:set_folding(:two_sided), :set_paper(:a4)]))
+  tab = order_with(document, scans(3, 1200, 100) + [white])
+  expect saved_sides(tab).size == 4 and tab.texts(css(".total strong")) == ["¥40"]
+  tab.click("Change Untitled")
+  go_to(tab, "Pages")
+  tab.click("Print page 4")
+  tab.click(css(".basket"))
+  expect saved_sides(tab) == ["1", "2", "3"] and tab.texts(css(".total strong")) == ["¥30"]
+  tab.click("Change Untitled")
+  choose(tab, "Flat, one-sided")
+  tab.click(css(".basket"))
+  expect tab.texts(css(".total strong")) == ["¥30"] and status(tab) == is_saved
+}
+
+test "with no blank side, the switch changes neither the price nor the file" {
+  set_time_limit(120s)
+  tab = order_with(mended_sample(), scans(10, 1100, 100))
+  save(tab)
+  flip_switch(tab)
+  expect status(tab) == is_saved and tab.texts(css(".total strong")) == ["¥1,100"]
+  tab.visit("/?document=1&step=sheets")
+  expect tab.is_checked(skip_switch) and not tab.screen().contains("Skipped")
+}
+
+test "skipping a side brings the warning until it's undone, and lasts for just its document" {
+  set_time_limit(120s)
+  tab = order_with(class_notes(), scans(3, 1200, 100))
+  save(tab)
+  tab.click("Add a document")
+  tab.click(css(".basket"))
+  flip_switch(tab)
+  expect status(tab) == has_changed
+  tab.click("Undo")
+  expect status(tab) == is_saved and tab.texts(css(".cost")) == ["¥2,400", "¥40"]
+  tab.click("Redo")
+  tab.reload()
+  expect tab.texts(css(".cost")) == ["¥2,100", "¥40"]
+  for id in [1, 2] {
+    tab.visit("/?document={id}&step=sheets")
+    expect tab.is_checked(skip_switch) == (id == 1)
+  }
+}
+
+test "the longest file that skips a side counts just the sides that it has" {
+  set_time_limit(120s)
+  changes: List<Change> = [
+    :set_folding(:two_sided), :set_paper(:a3), :set_color(119, true), :set_copies(99),
+  ]
+  tab = order_with(booklet(119, changes), List.filled(119, scan(1, 1700, 10)))
+  expect tab.texts(css(".total")) == ["Total for 5,940 sheets ¥125,730"]
+  flip_switch(tab)
+  expect tab.texts(css(".total")) == ["Total for 5,940 sheets ¥124,740"]
+  expect tab.texts(css(".settings dd"))[1] == "119"
+
+  tab.click("Save the print file")
+  expect tab.texts(css("dialog label")) == ["0 of 119 sides done"]
+  wait(5s)
+  file = last_file(tab)
+  expect file.size == 119 and file.all(side => side.prints.size == 1)
+  expect file.find_where(side => side.prints[0].channels == 3) == 118
 }
