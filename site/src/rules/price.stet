@@ -3,7 +3,9 @@ import ./document { Document }
 import ./folded { as_read }
 import ./layout { Slot, pages_in, placed_count }
 import ./paper { Paper, Spine }
-import ./sheets { Sheet, Side, impose, printed_sides, skipped_count }
+import ./sheets {
+  Sheet, Side, all_sides, impose, only_two_sided_sheets_skip, printed_sides, skipped_count,
+}
 
 // The counts are for one copy, and `yen` is for all of the copies.
 pub data Bill { sheets: Int, color_sides: Int, mono_sides: Int, yen: Int }
@@ -53,6 +55,7 @@ pub fn bill(document: Document) -> Bill {
 
   proof sides_add_up(sides, document.paper)
   proof sides_are_counted(sheets)
+  proof only_two_sided_sheets_skip(document)
   proof color_sides_are_needed(sheets, document.spine)
   proof blanks_have_no_color(as_read(sheets, document.spine))
   one_copy = color_sides * document.paper.color_yen + mono_sides * document.paper.mono_yen
@@ -63,6 +66,17 @@ pub fn total_yen(documents: [Document]) -> Int {
   claim result >= 0 and result % 10 == 0
 
   documents.sum(document => bill(document).yen)
+}
+
+// Turning the switch on never raises the price, or changes the paper. Every side that has a page
+// is still printed, in the same place.
+pub proof fn skipping_does_no_harm(document: Document) {
+  spec skipping = document.after(:set_skipping(true))
+  claim bill(skipping).yen <= bill(document).yen
+  claim impose(skipping) == impose(document)
+  claim every at, side in all_sides(document) {
+    if side.slots.any(slot => slot is :page(_)) { printed_sides(skipping).get(at) == side }
+  }
 }
 
 proof fn sides_are_counted(sheets: [Sheet]) {
