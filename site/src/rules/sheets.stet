@@ -113,11 +113,9 @@ proof fn blank_back_can_go(sheets: [Sheet], folding: Folding) {
 
   spec rest = sheets[1..].flat_map(sheet => sheet.sides())
   prove sides == sheets[0].sides() + rest
-  sides_stack_up(sheets[1..], folding)
   if sheets.size > 1 {
     blank_back_can_go(sheets[1..], folding)
     prove sides[..sides.size - 1][..2] == sheets[0].sides()
-    prove sides[..sides.size - 1][2..] == rest[..rest.size - 1]
   }
 }
 
