@@ -1,6 +1,7 @@
 import codec
 import json
 import test_tabs { BrowserTab, becomes_true, css, open_tab }
+import ../printing/saves { last_file, save, scan, sides_of }
 import ../rules/basket { Basket }
 import ../rules/examples { booklet }
 import ../visits { go_to, open_new, open_sample, open_stored, saved_by }
@@ -134,6 +135,42 @@ test "images become the pages in the order of their names, and can be removed" {
   go_to(tab, "Pages")
   tab.click("Remove my images")
   expect tab.count(css(".tile img")) == 0 and tab.count(css(".tile")) == 3
+}
+
+test "a scan with no number is the cover, on the screen and in the print file" {
+  set_time_limit(120s)
+  names: List<Text> = ["scan.png", "scan (2).png", "scan (3).png", "scan (4).png"]
+  tab = open_new(4)
+  for i, name in names { tab.add_file(name, "image/png", scan(i + 1, 1100, 100)) }
+  tab.drop_files(css(".images"), [2, 0, 3, 1].map(i => names[i]))
+  expect tab.texts(css(".file-name")) == names
+  tab.click(css(".basket"))
+  save(tab)
+  expect sides_of(last_file(tab)) == ["1 4", "3 2"]
+}
+
+// The names under the pages, once these have been dropped.
+fn placed(tab: BrowserTab, names: [Text]) -> List<Text> {
+  for name in names { add_image(tab, name) }
+  tab.drop_files(css(".images"), names)
+  tab.texts(css(".file-name"))
+}
+
+const sets_in_order: List<List<Text>> = [
+  ["Untitled.png", "Untitled 2.png", "Untitled 3.png", "Untitled 10.png"],
+  ["zine.png", "zine_1.jpg", "zine_2.png"],
+  ["p1.png", "p1-2.png", "p2.png", "p10.png"],
+  ["a.gif", "a.png", "b.gif", "b.png"],
+  ["01.png", "02.png", "03.png", "cover.png"],
+]
+
+test "names are ordered without their endings, however they're chosen" {
+  names = each(sets_in_order)
+  tab = open_new(names.size)
+  for cut in 0..names.size {
+    chosen = names[cut..] + names[..cut]
+    expect placed(tab, chosen) == names and placed(tab, chosen.reversed()) == names
+  }
 }
 
 test "a file that isn't an image changes nothing" {
