@@ -1,5 +1,6 @@
 import codec
 import json
+import random
 import test_tabs { BrowserTab, becomes_true, css, open_tab }
 import ../printing/saves { last_file, save, scan, sides_of }
 import ../rules/basket { Basket }
@@ -171,6 +172,31 @@ test "names are ordered without their endings, however they're chosen" {
     chosen = names[cut..] + names[..cut]
     expect placed(tab, chosen) == names and placed(tab, chosen.reversed()) == names
   }
+}
+
+// Both are in order. A browser's own sort has 0 tie with 00, and puts the Thai names the other way
+// round, since it files a word under its consonant.
+const stems: List<Text> = [
+  "0", "00", "1", "1-2", "1.5", "2", "10", "a", "a (2)", "a (10)", "a_1", "a-1", "a.b", "a.png",
+  "a2", "ab", "B", "c", "เ", "เก", "表紙", "表紙 2",
+]
+
+const endings: List<Text> = ["gif", "jpeg", "JPG", "png", "webp"]
+
+test "any names go in order, whatever their endings and the order that they're chosen in" {
+  set_time_limit(120s)
+  var rng = random.new(1)
+  every_name = stems.flat_map(stem => endings.map(ending => "{stem}.{ending}"))
+  tab = open_new(12)
+  for _ in 0..20 {
+    var drawn = copy every_name
+    rng.shuffle(edit drawn)
+    expect placed(tab, drawn[..12]) == every_name.filter(name => drawn[..12].has(name))
+  }
+
+  var all = copy every_name
+  rng.shuffle(edit all)
+  expect placed(tab, all) == every_name
 }
 
 test "a file that isn't an image changes nothing" {
