@@ -1,6 +1,7 @@
 // The customer's own images of their pages. They last until a reload.
 import locale
 import page { uuid }
+import ../rules/naming { beginnings_first, name_of }
 
 pub const content_types: List<Text> = ["image/png", "image/jpeg", "image/webp", "image/gif"]
 
@@ -19,11 +20,14 @@ pub fn image_of(document_id: Int, page: Int) -> Image? {
 
 pub fn is_image(file: File) -> Bool { content_types.has(Files.content_type(file)) }
 
-// Returns the images among these files in the order of their names, where "p2" is before "p10".
+// Returns the images among these files in the order of their names, where "p2" is before "p10". An
+// ending such as ".png" only settles a tie.
 pub fn in_page_order(files: [File]) -> List<Image> {
-  var named = files.filter(is_image).map(file => Image { id: uuid(), name: Files.name(file), file })
-  locale.sort_by(edit named, image => image.name)
-  named
+  chosen = files.filter(is_image).map(file => Image { id: uuid(), name: Files.name(file), file })
+  var names = List.filled_by(chosen.size, place => name_of(chosen[place].name, place))
+  locale.sort_by(edit names, name => name.ending)
+  locale.sort_by(edit names, name => name.stem)
+  beginnings_first(names).map(name => chosen[name.place])
 }
 
 pub fn show(document_id: Int, pages: List<Image>) { @images[document_id] = pages }
