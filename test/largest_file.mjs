@@ -4,20 +4,14 @@
 //
 //     stet build && test/largest_file.mjs [art | photos]
 import assert from "node:assert/strict"
-import { spawn } from "node:child_process"
-import { once } from "node:events"
 import fs from "node:fs"
-import http from "node:http"
-import os from "node:os"
 import path from "node:path"
-import { setTimeout as sleep } from "node:timers/promises"
 import zlib from "node:zlib"
+import { choose_files, click, close, downloads, folder, open_tab, run, text, until } from "./helpers/chromium.mjs"
+import { chunk } from "./helpers/images.mjs"
 
 const [width, height, count] = [2150, 3035, 120]
 const has_grain = process.argv[2] == "photos"
-const site = process.env.SITE ?? "site/tmp/site"
-const folder = fs.mkdtempSync(path.join(os.tmpdir(), "konbini-"))
-const downloads = path.join(folder, "downloads")
 
 // Each pixel is a shade from 0 to 127. The art has panels, rings and a dot screen.
 const shades = new Uint8Array(width * height).map((_, at) => {
@@ -28,13 +22,6 @@ const shades = new Uint8Array(width * height).map((_, at) => {
 })
 
 const color_of = (page, shade) => [shade + page + 8, shade + page, shade + page + 4]
-
-function chunk(kind, body) {
-  const bytes = Buffer.concat([Buffer.alloc(4), Buffer.from(kind), body, Buffer.alloc(4)])
-  bytes.writeUInt32BE(body.length)
-  bytes.writeUInt32BE(zlib.crc32(bytes.subarray(4, -4)), bytes.length - 4)
-  return bytes
-}
 
 // The pages have the same shades, and each has its own palette.
 function write_images() {
@@ -53,56 +40,10 @@ function write_images() {
   })
 }
 
-const types = { ".html": "text/html", ".js": "text/javascript", ".css": "text/css", ".svg": "image/svg+xml" }
-const server = http.createServer((request, response) => {
-  const name = path.join(site, new URL(request.url, "http://127.0.0.1").pathname.replace(/\/$/, "/index.html"))
-  if (!fs.existsSync(name)) return response.writeHead(404).end()
-  response.writeHead(200, { "content-type": types[path.extname(name)] ?? "" }).end(fs.readFileSync(name))
-}).listen(0, "127.0.0.1")
-await once(server, "listening")
-const origin = `http://127.0.0.1:${server.address().port}`
-
-// Chromium's own sandbox won't run as root.
-const flags = ["--headless", "--remote-debugging-pipe", `--user-data-dir=${folder}/profile`]
-if (process.getuid() == 0) flags.push("--no-sandbox")
-const chromium = spawn(process.env.CHROME_PATH ?? "chromium", flags, { stdio: ["ignore", "ignore", "ignore", "pipe", "pipe"] })
-
-const waiting = []
-let unread = "", sessionId
-chromium.stdio[4].on("data", bytes => {
-  const messages = (unread + bytes).split("\0")
-  unread = messages.pop()
-  for (const reply of messages.map(text => JSON.parse(text))) waiting[reply.id]?.(reply)
-})
-
-async function send(method, params) {
-  const reply = await new Promise(resolve => {
-    chromium.stdio[3].write(JSON.stringify({ id: waiting.push(resolve) - 1, method, params, sessionId }) + "\0")
-  })
-  assert.ifError(reply.error ?? reply.result.exceptionDetails)
-  return reply.result
-}
-
-const run = async expression => (await send("Runtime.evaluate", { expression, userGesture: true })).result
-const text = async () => (await run("document.body?.innerText")).value ?? ""
-
-async function until(condition) {
-  for (const deadline = Date.now() + 600_000; !await condition(); await sleep(50)) {
-    assert(Date.now() < deadline, `gave up waiting for ${condition}`)
-  }
-}
-
-async function click(label) {
-  await until(async () => (await text()).includes(label))
-  await run(`[...document.querySelectorAll("button, a")].find(it => it.innerText.includes("${label}")).click()`)
-}
-
 const sides_done = async () => Number((await text()).match(/(\d+) of 62 sides done/)?.[1] ?? 0)
 
 async function open_order() {
-  await send("Browser.setDownloadBehavior", { behavior: "allow", downloadPath: downloads })
-  const { targetId } = await send("Target.createTarget", { url: origin })
-  sessionId = (await send("Target.attachToTarget", { targetId, flatten: true })).sessionId
+  await open_tab()
   await click("Try the sample")
   await until(async () => (await text()).includes("What are you making?"))
   await run(`{
@@ -113,8 +54,7 @@ async function open_order() {
     location.search = "?document=1&step=pages"
   }`)
   await until(async () => (await text()).includes("Printing 120 of 120"))
-  const { objectId } = await run(`document.querySelector("input[type=file]")`)
-  await send("DOM.setFileInputFiles", { objectId, files: write_images() })
+  await choose_files(write_images())
   await until(async () => (await text()).includes("p120.png"))
   await click("Order ¥")
 }
@@ -192,9 +132,5 @@ try {
   await until(async () => (await text()).includes("There's no image that opens for page 20."))
   assert.deepEqual(fs.readdirSync(downloads), ["Night Train Cats.pdf"])
 } finally {
-  sessionId = undefined
-  send("Browser.close")
-  await once(chromium, "exit")
-  server.close()
-  fs.rmSync(folder, { recursive: true, maxRetries: 5 })
+  await close()
 }
