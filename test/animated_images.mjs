@@ -1,0 +1,88 @@
+#!/usr/bin/env node
+// Compares what the built site shows of an image, in Chromium's screenshots, with its print file.
+// A page test can't see an image's pixels.
+//
+//     stet build && test/animated_images.mjs
+import assert from "node:assert/strict"
+import fs from "node:fs"
+import path from "node:path"
+import { setTimeout as sleep } from "node:timers/promises"
+import zlib from "node:zlib"
+import { choose_files, click, close, downloads, folder, open_tab, run, send, text, until } from "./helpers/chromium.mjs"
+import { deflated_rows, gif, png, webp } from "./helpers/images.mjs"
+
+const [white, red] = [[255, 255, 255], [255, 0, 0]]
+const size = { width: 1100, height: 1550 }
+
+// Orders a color page of one-sided B5 for each of these, and stays at the Pages step.
+async function order(images) {
+  const all = images.map((_, i) => ({ number: i + 1, is_color: true }))
+  const documents = [{ id: 1, pages: { all }, paper: "b5", folding: "one_sided" }]
+  await run(`{
+    localStorage.order = ${JSON.stringify(JSON.stringify({ documents, next_id: 2 }))}
+    document.body.remove()
+    location.search = "?document=1&step=pages"
+  }`)
+  await until(async () => (await text()).includes("Use my images"))
+  await choose_files(images.map(({ ending, file }, i) => {
+    const name = path.join(folder, `p${i + 1}.${ending}`)
+    fs.writeFileSync(name, file)
+    return name
+  }))
+  await until(async () => (await text()).includes("Remove my images"))
+}
+
+// The number and the color of each page that's on the screen, once its image has had time to play.
+async function pages_shown(time = 300) {
+  const faces = `[...document.querySelectorAll(".face:not(.blank, .leaf > :not(.showing) *)")]`
+  await until(async () => (await run(`${faces}.every(face => face.querySelector("img")?.naturalWidth)`)).value)
+  await sleep(time)
+  const shown = [], count = (await run(`${faces}.length`)).value
+  for (let i = 0; i < count; i++) {
+    const [page, x, y] = JSON.parse((await run(`{
+      const face = ${faces}[${i}]
+      face.scrollIntoView({ block: "center" })
+      const box = face.getBoundingClientRect()
+      JSON.stringify([Number(face.innerText), scrollX + box.x + box.width / 2, scrollY + box.y + box.height / 2].map(Math.round))
+    }`)).value)
+    const { data } = await send("Page.captureScreenshot", { clip: { x, y, width: 1, height: 1, scale: 1 } })
+    shown.push([page, first_pixel(deflated_rows(Buffer.from(data, "base64")))])
+  }
+  return shown
+}
+
+// In a PNG and in a print file, the deflated rows each begin with a byte for their filter.
+const first_pixel = deflated => [...zlib.inflateSync(deflated).subarray(1, 4)]
+
+// The color of each page in the print file.
+async function pages_printed() {
+  await click("Save the print file")
+  const name = path.join(downloads, "Untitled.pdf")
+  await until(() => fs.existsSync(name))
+  const file = fs.readFileSync(name)
+  fs.rmSync(name)
+  const images = [...file.toString("latin1").matchAll(/\/Subtype \/Image[^]*?stream\n/g)]
+  return images.map(found => first_pixel(file.subarray(found.index + found[0].length)))
+}
+
+async function check_first_frame(write, frames) {
+  await order([{ ending: write.name, file: write({ ...size, frames }) }])
+  for (const screen of ["Pages", "Review", "Order ¥50"]) {
+    await click(screen)
+    assert.deepEqual(await pages_shown(), [[1, frames[0]]], `${screen} should show a ${write.name}'s first frame`)
+  }
+  assert.deepEqual(await pages_printed(), [frames[0]])
+  assert.deepEqual(await pages_shown(), [[1, frames[0]]])
+}
+
+try {
+  await open_tab()
+  await send("Emulation.setDeviceMetricsOverride", { width: 1280, height: 1200, deviceScaleFactor: 1, mobile: false })
+  await until(async () => (await text()).includes("Try the sample"))
+  for (const write of [gif, png, webp]) {
+    await check_first_frame(write, [white, red])
+    await check_first_frame(write, [red, white])
+  }
+} finally {
+  await close()
+}
