@@ -75,10 +75,51 @@ async function check_first_frame(write, frames) {
   assert.deepEqual(await pages_shown(), [[1, frames[0]]])
 }
 
+let seed = 1
+const below = count => (seed = seed * 48271 % 2147483647) % count
+const one_of = (...choices) => choices[below(choices.length)]
+const any_color = () => [below(256), below(256), below(256)]
+
+// A browser goes by what's in a file, so its ending needn't be the right one.
+function any_image(write, options) {
+  const frames = Array.from({ length: one_of(2, 3) }, any_color)
+  const shape = one_of(size, { width: 2150, height: 1520 })
+  const file = write({ ...shape, frames, loops: one_of(true, false), ...options })
+  return { ending: one_of("gif", "png", "webp", "jpg"), file }
+}
+
+async function check_every_screen(images) {
+  await order(images)
+  await click("Order ¥")
+  const printed = (await pages_printed()).map((color, i) => [i + 1, color])
+  assert.equal(printed.length, images.length)
+  assert.deepEqual(await pages_shown(), printed.slice(0, 1), "the order should show the print file's cover")
+  await click("Change")
+  for (const step of ["Pages", "Color", "Pictures", "Blanks", "Sheets"]) {
+    await click(step)
+    assert.deepEqual(await pages_shown(), printed, `${step} should show the print file's pictures`)
+  }
+
+  await click("Review")
+  for (const page of printed) {
+    assert.deepEqual(await pages_shown(), [page], "Review should show the print file's pictures")
+    await run(`document.querySelector("[aria-label='Turn the page']").click()`)
+  }
+}
+
 try {
   await open_tab()
   await send("Emulation.setDeviceMetricsOverride", { width: 1280, height: 1200, deviceScaleFactor: 1, mobile: false })
+  await send("Emulation.setEmulatedMedia", { features: [{ name: "prefers-reduced-motion", value: "reduce" }] })
   await until(async () => (await text()).includes("Try the sample"))
+  await check_every_screen([
+    ...[gif, png, webp, gif, png, webp].map(write => any_image(write)),
+    any_image(png, { poster: any_color() }),
+    any_image(png, { comment: 200_000 }),
+    any_image(png, { poster: any_color(), frames: [] }),
+    any_image(gif, { frames: [any_color()] }),
+  ])
+
   for (const write of [gif, png, webp]) {
     await check_first_frame(write, [white, red])
     await check_first_frame(write, [red, white])

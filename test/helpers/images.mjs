@@ -40,16 +40,19 @@ export function gif({ width, height, frames, loops }) {
   )
 }
 
-export function png({ width, height, frames, loops }) {
+// A `poster` is a color for programs that can't play the frames, and `comment` is a length in bytes.
+export function png({ width, height, frames, loops, poster, comment = 0 }) {
   const rows = color => zlib.deflateSync(Buffer.alloc((1 + 3 * width) * height, bytes([0], Buffer.alloc(3 * width, bytes(color)))))
   let sequence = 0
   const control = i => chunk("fcTL", bytes(big(4, sequence++, width, height, 0, 0), big(2, delay_of(i), 1000, 0)))
   return bytes(
     "\x89PNG\r\n\x1a\n", chunk("IHDR", bytes(big(4, width, height), [8, 2, 0, 0, 0])),
-    chunk("acTL", bytes(big(4, frames.length, loops ? 0 : 1))),
+    chunk("tEXt", bytes("Comment\0IDAT", Buffer.alloc(comment, "."))),
+    frames.length > 0 ? chunk("acTL", bytes(big(4, frames.length, loops ? 0 : 1))) : "",
+    poster ? chunk("IDAT", rows(poster)) : "",
     ...frames.map((color, i) => bytes(
       control(i),
-      i == 0 ? chunk("IDAT", rows(color)) : chunk("fdAT", bytes(big(4, sequence++), rows(color))),
+      i == 0 && !poster ? chunk("IDAT", rows(color)) : chunk("fdAT", bytes(big(4, sequence++), rows(color))),
     )),
     chunk("IEND", bytes()),
   )
