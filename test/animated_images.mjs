@@ -23,6 +23,10 @@ async function order(images) {
     document.body.remove()
     location.search = "?document=1&step=pages"
   }`)
+  await choose(images)
+}
+
+async function choose(images) {
   await until(async () => (await text()).includes("Use my images"))
   await choose_files(images.map(({ ending, file }, i) => {
     const name = path.join(folder, `p${i + 1}.${ending}`)
@@ -107,6 +111,15 @@ async function check_every_screen(images) {
   }
 }
 
+// The GIFs are still being opened when the others take their place.
+async function check_replacing() {
+  const slow = gif({ width: 4000, height: 4000, frames: [white] })
+  await order(Array(4).fill({ ending: "gif", file: slow }))
+  await click("Remove my images")
+  await choose(Array(4).fill({ ending: "png", file: png({ ...size, frames: [], poster: red }) }))
+  assert.deepEqual(await pages_shown(2000), [1, 2, 3, 4].map(page => [page, red]))
+}
+
 try {
   await open_tab()
   await send("Emulation.setDeviceMetricsOverride", { width: 1280, height: 1200, deviceScaleFactor: 1, mobile: false })
@@ -124,6 +137,8 @@ try {
     await check_first_frame(write, [white, red])
     await check_first_frame(write, [red, white])
   }
+
+  await check_replacing()
 } finally {
   await close()
 }

@@ -2,11 +2,13 @@
 import locale
 import page { uuid }
 import ../rules/naming { beginnings_first, name_of }
+import ./previews { Preview, preview_of }
 
 pub const content_types: List<Text> = ["image/png", "image/jpeg", "image/webp", "image/gif"]
 
-// A file that's chosen again gets a new id, since it may have been changed.
-pub data Image { id: Text, name: Text, file: File }
+// A file that's chosen again gets a new id, since it may have been changed. The file is only
+// for printing, and the screen has its preview.
+pub data Image { id: Text, name: Text, file: File, preview: Preview = :coming }
 
 // Each document's images, by its id, with page 1 first.
 var images = Map<Int, List<Image>>()
@@ -30,4 +32,20 @@ pub fn in_page_order(files: [File]) -> List<Image> {
   beginnings_first(names).map(name => chosen[name.place])
 }
 
-pub fn show(document_id: Int, pages: List<Image>) { @images[document_id] = pages }
+pub fn show(document_id: Int, pages: List<Image>) {
+  @images[document_id] = pages
+  make_previews(document_id)
+}
+
+// They're made one at a time, since a large image takes tens of megabytes while it's open.
+action make_previews(document_id: Int) {
+  overlap if running
+
+  for i, image in images_of(document_id) {
+    preview = await preview_of(image.file)
+
+    // Other images may have been chosen meanwhile.
+    if image_of(document_id, i + 1)?.id != image.id { return }
+    @images[document_id][i].preview = preview
+  }
+}

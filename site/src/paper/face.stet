@@ -39,20 +39,20 @@ pub view PageFace(page: Page, document: Document) {
   </span>
 }
 
-// Without its name, a page whose image won't open would look like a blank.
+// Without its name, a page whose image hasn't opened would look like a blank.
 view OwnImage(image: artwork.Image) {
   var has_failed = false
 
-  if @has_failed {
-    <span class="title">"Can't show {image.name}"</span>
-  } else {
-    <img
+  match image.preview {
+    :coming => <span class="title">"Opening {image.name}"</span>
+    :still(file) if not @has_failed => <img
       class="art"
-      file={image.file}
+      file={file}
       title={image.name}
       alt=""
       draggable="false"
       on.error={@has_failed = true}
     />
+    else => <span class="title">"Can't show {image.name}"</span>
   }
 }
