@@ -1,9 +1,11 @@
 import test_tabs { BrowserTab, css }
 import ./rules/document { Change }
-import ./rules/examples { FileMarks, booklet, handout, marked_booklet, mended_sample }
+import ./rules/examples {
+  FileMarks, booklet, card, class_notes, handout, marked_booklet, mended_sample, skipping,
+}
 import ./rules/paper { Folding }
 import ./rules/sample { sample_zine }
-import ./visits { open_stored, order_sample }
+import ./visits { enter, open_order, open_stored, order_sample }
 
 with test_tabs
 
@@ -147,4 +149,34 @@ test "flat sheets flip on the long edge, or not at all" {
 test "the color sides are in the fewest ranges, or are none" {
   expect with_print_file(sample_zine(1))[1] == "1-3, 5-6"
   expect with_print_file(booklet(4))[1] == "None"
+}
+
+fn warning_of(extra: Str) -> Text {
+  "The price is for the print file. Your own file keeps the blank side, and costs {extra} more."
+}
+
+test "a skipped side's cost in your own file is named, on the screen and on paper" {
+  tab = open_order([skipping(class_notes())])
+  for is_printing in [true, false] {
+    tab.set_printing(is_printing)
+    expect tab.texts(css(".document .notice")) == [warning_of("¥300")]
+    expect page_lines(tab) == ["Page order: 1-3, blank", "In color: 3"]
+    expect tab.texts(css(".total strong, .purse li")) == ["¥2,100", "¥500 × 4", "¥100 × 1"]
+  }
+
+  enter(tab, "Copies of Untitled", "1")
+  expect tab.texts(css(".document .notice")) == [warning_of("¥10")]
+}
+
+test "with the switch off, your own file costs no more" {
+  tab = open_order([class_notes()])
+  expect tab.texts(css(".total strong")) == ["¥2,400"] and tab.count(css(".document .notice")) == 0
+}
+
+test "each document names its own extra, unless it skips nothing" {
+  blank_inside = booklet(6, [:set_blanks_before(2, 1), :set_blanks_before(6, 1), :set_copies(30)])
+  tab = open_order([class_notes(), card(), blank_inside].map(skipping))
+  expect tab.texts(css(".cost, .document .notice"))
+    == ["¥2,100", warning_of("¥300"), "¥500", warning_of("¥100"), "¥1,200"]
+  expect tab.texts(css(".total strong, .purse li")) == ["¥3,800", "¥500 × 7", "¥100 × 3"]
 }

@@ -28,10 +28,12 @@ pub fn open_new(page_count: Int) -> BrowserTab {
 }
 
 // Opens a saved order's only document at its first step.
-pub fn open_stored(document: Document) -> BrowserTab {
+pub fn open_stored(document: Document) -> BrowserTab { open_order([document], "/?document=1") }
+
+pub fn open_order(documents: [Document], address: Str = "/") -> BrowserTab {
   var saved = Basket()
-  saved.add(document)
-  tab = open_tab("/?document=1")
+  for document in documents { saved.add(document) }
+  tab = open_tab(address)
   tab.store(:local, "order", json.encode(saved))
   tab.reload()
   tab
