@@ -1,9 +1,10 @@
+import random
 import test_tabs { BrowserTab, css }
 import ./rules/document { Change }
 import ./rules/examples {
-  FileMarks, booklet, card, class_notes, handout, marked_booklet, mended_sample, skipping,
+  FileMarks, Marks, booklet, card, class_notes, handout, marked_booklet, mended_sample, skipping,
 }
-import ./rules/paper { Folding }
+import ./rules/paper { Folding, Paper }
 import ./rules/sample { sample_zine }
 import ./visits { enter, open_order, open_stored, order_sample }
 
@@ -179,4 +180,53 @@ test "each document names its own extra, unless it skips nothing" {
   expect tab.texts(css(".cost, .document .notice"))
     == ["¥2,100", warning_of("¥300"), "¥500", warning_of("¥100"), "¥1,200"]
   expect tab.texts(css(".total strong, .purse li")) == ["¥3,800", "¥500 × 7", "¥100 × 3"]
+}
+
+// What a machine charges for a file of these pages and blanks. In a booklet, it puts the first with
+// the last, and so on.
+fn machine_price(file: [Int?], document: Document) -> Int {
+  colors = file.map(page => page is some(number) and document.pages.all[number - 1].is_color)
+  sides = if document.folding == :booklet {
+    List.filled_by(file.size / 2, i => colors[i] or colors[file.size - 1 - i])
+  } else {
+    colors
+  }
+
+  color_yen = if document.paper == :a3 { 80 } else { 50 }
+  document.copies * sides.sum(is_color => if is_color { color_yen } else { 10 })
+}
+
+fn yen_in(text: Str) -> List<Int> {
+  text.words().list().filter_map(word => try (try word.strip_prefix("¥")).replace(",", "").to_int())
+}
+
+// Opening a tab is slow, so each order has many documents.
+test "whoever follows the page order pays just the price and the extra that the slip names" {
+  set_time_limit(120s)
+  var rng = random.new(each(1, 2, 3))
+  documents = List.filled_by(40, _ => {
+    file = List.filled_by(1 + rng.below(9), i => Marks {
+      is_left_out: i > 0 and rng.below(4) == 0,
+      is_color: rng.below(2) == 0,
+      blanks: max(0, rng.below(8) - 4),
+    })
+
+    Document {
+      ..marked_booklet(file),
+      paper: Paper.all[rng.below(4)],
+      folding: Folding.all[rng.below(3)],
+      has_back_cover: rng.below(2) == 0,
+      copies: 1 + rng.below(99),
+      skips_blank_sides: rng.below(4) > 0,
+    }
+  })
+
+  tab = open_order(documents)
+  tab.set_printing(each(false, true))
+  for i, document in documents {
+    slip = ".document:nth-child({i + 1})"
+    amounts = yen_in(tab.texts(css("{slip} .cost, {slip} .details")).join(" "))
+    file = follow(tab.texts(css("{slip} .notes dd"))[0])
+    expect amounts.sum() == machine_price(file, document) and not amounts.has(0)
+  }
 }
