@@ -4,17 +4,27 @@ import ./editor
 import ./rules/document { Document }
 import ./rules/listing
 import ./rules/pictures { splits }
-import ./words { explain_split, machine_settings }
+import ./rules/price { own_file_extra }
+import ./words { explain_split, machine_settings, yen }
 
 pub view MachineNotes(document: Document) {
   live in_color = listing.in_color(document)
   live in_new_file = listing.in_color_in_new_file(document)
   live color_sides = listing.color_sides(document)
+  live extra = own_file_extra(document)
   live found = splits(document)
 
   if document.pages.selected().is_empty() {
     <div class="notice bad"><Icon name={icons.triangle_alert}/><p>"No pages are selected."</p></div>
   } else {
+    if @extra > 0 {
+      <div class="notice bad">
+        <Icon name={icons.triangle_alert}/>
+        <p>
+          "The price is for the print file. Your own file keeps the blank side, and costs {yen(@extra)} more."
+        </p>
+      </div>
+    }
     <dl class="notes">
       <dt>"Page order"</dt><dd>{listing.page_order(document)}</dd>
       <dt>"In color"</dt>

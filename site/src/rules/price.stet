@@ -62,6 +62,16 @@ pub fn bill(document: Document) -> Bill {
   Bill { sheets: sheet_count, color_sides, mono_sides, yen: document.copies * one_copy }
 }
 
+// How much more all the copies cost from a file that follows "Page order", which skips nothing.
+pub fn own_file_extra(document: Document) -> Int {
+  claim bill(document).yen + result
+    == document.copies * all_sides(document).sum(side => side_yen(side, document.paper))
+  claim (result > 0) == (skipped_count(document) > 0)
+  claim result >= 0
+
+  bill(document.after(:set_skipping(false))).yen - bill(document).yen
+}
+
 pub fn total_yen(documents: [Document]) -> Int {
   claim result >= 0 and result % 10 == 0
 
