@@ -53,7 +53,7 @@ view DocumentCard(document: Document) {
 
   fn remove() {
     toasts.show("Removed “{@title}”. Undo brings it back.")
-    order.remove(document.id)
+    order.remove(document.identity())
   }
 
   <article class="panel document">
@@ -72,7 +72,7 @@ view DocumentCard(document: Document) {
         label="Copies of {@title}"
         count={document.copies}
         most={max_copies}
-        on.set={order.change(document.id, :set_copies(value))}
+        on.set={order.change(document.identity(), :set_copies(value))}
       />
       <span class="muted">
         if document.copies == 1 { "copy" } else { "copies" }

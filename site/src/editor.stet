@@ -52,7 +52,11 @@ pub view Editor(id: Int, step: Step) {
     <main class="screen" on.focusin={order.end_typing()}>
       <tabs.Panel id="steps" class="step">
         <h1>{step.heading}</h1>
-        <StepBody step={step} document={document} on.change={order.change(id, value)}/>
+        <StepBody
+          step={step}
+          document={document}
+          on.change={order.change(document.identity(), value)}
+        />
       </tabs.Panel>
     </main>
     <Footer step={step} document={document}/>

@@ -1,10 +1,11 @@
 // The order, which is saved in the browser. Every change goes through here, so that it can be
 // undone.
+import page { uuid }
 import storage
 import extra/undo
 import widgets/toasts
 import ./rules/basket { Basket }
-import ./rules/document { Change, Document }
+import ./rules/document { Change, Document, Identity }
 import ./rules/price { total_yen }
 
 // After another tab has changed the order, Undo would erase that tab's work.
@@ -12,7 +13,7 @@ live store = storage.slot("order", Basket(), on.outside_change: forget_steps())
 var history = undo.History<Basket>.new(max_steps: 200)
 
 // The document whose title is being typed. Each key is saved, but together they're one step.
-var being_titled: Int? = none
+var being_titled: Identity? = none
 
 pub live documents = @store.value.documents
 pub live yen = total_yen(@documents)
@@ -22,17 +23,21 @@ pub live can_redo = @history.can_redo()
 
 // Returns the id that the document was given.
 pub fn add(document: Document) -> Int {
-  save(saved => saved.add(document))
+  stamped = Document { ..document, stamp: uuid() }
+  save(saved => saved.add(stamped))
   @documents[@documents.size - 1].id
 }
 
-pub fn change(id: Int, wanted: Change) {
-  save(saved => saved.apply(id, wanted), titled_id: if wanted is :rename(_) { id } else { none })
+pub fn change(identity: Identity, wanted: Change) {
+  save(
+    saved => saved.apply(identity, wanted),
+    titled: if wanted is :rename(_) { identity } else { none },
+  )
 }
 
 pub fn end_typing() { @being_titled = none }
 
-pub fn remove(id: Int) { save(saved => saved.remove(id)) }
+pub fn remove(identity: Identity) { save(saved => saved.remove(identity)) }
 
 pub fn clear() { save(saved => saved.clear()) }
 
@@ -48,7 +53,7 @@ pub fn go_forward() {
 
 // Makes a change as one step. A frozen tab doesn't hear of another's save, so here and in `restore`
 // what's saved may be newer than what's shown.
-fn save(make_change: pure fn(edit Basket), titled_id: Int? = none) {
+fn save(make_change: pure fn(edit Basket), titled: Identity? = none) {
   shown = copy @store.value
   before = @store.change(saved => {
     found = copy saved
@@ -58,8 +63,8 @@ fn save(make_change: pure fn(edit Basket), titled_id: Int? = none) {
 
   if before != shown { forget_steps() }
   if before == @store.value { return }
-  if titled_id is none or titled_id != @being_titled { @history.record(before) }
-  @being_titled = titled_id
+  if titled is none or titled != @being_titled { @history.record(before) }
+  @being_titled = titled
 }
 
 fn restore(version: Basket) {

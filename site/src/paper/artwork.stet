@@ -1,6 +1,7 @@
 // The customer's own images of their pages. They last until a reload.
 import locale
 import page { uuid }
+import ../rules/document { Identity }
 import ../rules/naming { beginnings_first, name_of }
 import ./previews { Preview, preview_of }
 
@@ -10,13 +11,13 @@ pub const content_types: List<Text> = ["image/png", "image/jpeg", "image/webp", 
 // for printing, and the screen has its preview.
 pub data Image { id: Text, name: Text, file: File, preview: Preview = :coming }
 
-// Each document's images, by its id, with page 1 first.
-var images = Map<Int, List<Image>>()
+// Each document's images, with page 1 first.
+var images = Map<Identity, List<Image>>()
 
-pub fn images_of(document_id: Int) -> List<Image> { @images.get(document_id) else [] }
+pub fn images_of(owner: Identity) -> List<Image> { @images.get(owner) else [] }
 
-pub fn image_of(document_id: Int, page: Int) -> Image? {
-  pages = try @images.get(document_id)
+pub fn image_of(owner: Identity, page: Int) -> Image? {
+  pages = try @images.get(owner)
   pages.get(page - 1)
 }
 
@@ -32,20 +33,20 @@ pub fn in_page_order(files: [File]) -> List<Image> {
   beginnings_first(names).map(name => chosen[name.place])
 }
 
-pub fn show(document_id: Int, pages: List<Image>) {
-  @images[document_id] = pages
-  make_previews(document_id)
+pub fn show(owner: Identity, pages: List<Image>) {
+  @images[owner] = pages
+  make_previews(owner)
 }
 
 // They're made one at a time, since a large image takes tens of megabytes while it's open.
-action make_previews(document_id: Int) {
+action make_previews(owner: Identity) {
   overlap if running
 
-  for i, image in images_of(document_id) {
+  for i, image in images_of(owner) {
     preview = await preview_of(image.file)
 
     // Other images may have been chosen meanwhile.
-    if image_of(document_id, i + 1)?.id != image.id { return }
-    @images[document_id][i].preview = preview
+    if image_of(owner, i + 1)?.id != image.id { return }
+    @images[owner][i].preview = preview
   }
 }

@@ -19,7 +19,7 @@ pub view Face(slot: Slot, document: Document) {
 
 pub view PageFace(page: Page, document: Document) {
   <span class="face" class.mono={not page.is_color}>
-    if artwork.image_of(document.id, page.number) is some(image) {
+    if artwork.image_of(document.identity(), page.number) is some(image) {
       <OwnImage image={image} key={image.id}/>
     } else if page.half is some(half) {
       is_left = (half == :first) == (document.spine == :left)

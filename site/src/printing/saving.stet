@@ -4,7 +4,7 @@ import widgets/dialog
 import widgets/toasts
 import ../editor
 import ../paper/artwork
-import ../rules/document { Document }
+import ../rules/document { Document, Identity }
 import ../rules/listing
 import ../rules/pages { PageNumber }
 import ../rules/placing { Area, is_blurry, least_dpi, page_area }
@@ -19,14 +19,15 @@ data Faults { missing: List<PageNumber> = [], blurry: List<PageNumber> = [] }
 // All that decides what's in a print file: its plan, and the id of each selected page's image.
 data Edition { plan: Plan, image_ids: List<Text?> }
 
-// What was last saved of each document, by its id. Like the images, this lasts until a reload.
-var saved = Map<Int, Edition>()
+// What was last saved of each document. Like the images, this lasts until a reload.
+var saved = Map<Identity, Edition>()
 
 // It's none while a question is open, so that there's one dialog at a time.
 var progress: Progress? = none
 
 fn edition_of(document: Document) -> Edition {
-  image_ids = document.pages.selected().map(page => artwork.image_of(document.id, page.number)?.id)
+  image_ids =
+    document.pages.selected().map(page => artwork.image_of(document.identity(), page.number)?.id)
   Edition { plan: plan_of(document), image_ids }
 }
 
@@ -35,7 +36,7 @@ action save(document: Document) {
 
   // The order and its images may change during any wait, so nothing below looks at them again.
   edition = edition_of(document)
-  files = artwork.images_of(document.id).map(image => image.file)
+  files = artwork.images_of(document.identity()).map(image => image.file)
 
   faults = await check_images(document, files, page_area(edition.plan))
   if not faults.missing.is_empty() {
@@ -58,7 +59,7 @@ action save(document: Document) {
   }
 
   Files.download(file)
-  @saved[document.id] = edition
+  @saved[document.identity()] = edition
 }
 
 fn check_images(document: Document, files: [File], area: Area) -> Faults {
@@ -112,7 +113,7 @@ pub view SaveButton(document: Document) {
       <Icon name={icons.download}/>"Save the print file"
     </button>
     <div role="status">
-      if @saved.get(document.id) is some(edition) {
+      if @saved.get(document.identity()) is some(edition) {
         if edition == edition_of(document) {
           <div class="notice good"><Icon name={icons.check}/><p>"Print file saved"</p></div>
         } else {

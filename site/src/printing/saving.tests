@@ -136,8 +136,9 @@ test "canceling downloads nothing, and the button works again" {
 test "the file is of the document as it stood, whatever another tab does meanwhile" {
   tab = save_partway()
   var theirs = saved_by(tab)
-  theirs.apply(1, :rename("Later"))
-  if each(true, false) { theirs.apply(1, :select_only([1, 4])) } else { theirs.remove(1) }
+  zine = theirs.documents[0].identity()
+  theirs.apply(zine, :rename("Later"))
+  if each(true, false) { theirs.apply(zine, :select_only([1, 4])) } else { theirs.remove(zine) }
   tab.store(:local, "order", json.encode(theirs))
   wait(1s)
   expect tab.downloads().map(file => file.name) == ["Untitled.pdf"]

@@ -1,6 +1,6 @@
 // The documents of an order.
 import json { Json }
-import ./document { Change, Document }
+import ./document { Change, Document, Identity }
 import ./outcomes { is_outcome }
 
 pub type Basket { pub readonly documents: List<Document> = [], pub readonly next_id: Int = 1 }
@@ -24,21 +24,31 @@ pub fn Basket.add(edit self, document: Document) {
 }
 
 // The document may have gone, if another tab removed it.
-pub fn Basket.apply(edit self, id: Int, change: Change) {
+pub fn Basket.apply(edit self, identity: Identity, change: Change) {
   spec were = old @documents
   claim @documents.size == were.size and @next_id == old @next_id
   claim every i, document in @documents {
-    if were[i].id == id { is_outcome(change, were[i], document) } else { document == were[i] }
+    if is_named(were[i], identity) {
+      is_outcome(change, were[i], document)
+    } else {
+      document == were[i]
+    }
   }
 
-  if edit @documents.first_where(it => it.id == id) is some(document) { document.apply(change) }
+  if edit @documents.first_where(it => it.identity() == identity) is some(document) {
+    document.apply(change)
+  }
 }
 
-pub fn Basket.remove(edit self, id: Int) {
-  claim @documents == (old @documents).filter(document => document.id != id)
+pub fn Basket.remove(edit self, identity: Identity) {
+  claim @documents == (old @documents).filter(document => not is_named(document, identity))
   claim @next_id == old @next_id
 
-  @documents.retain(document => document.id != id)
+  @documents.retain(document => document.identity() != identity)
+}
+
+spec fn is_named(document: Document, identity: Identity) -> Bool {
+  document.id == identity.id and document.stamp == identity.stamp
 }
 
 pub fn Basket.clear(edit self) {

@@ -9,6 +9,8 @@ pub type Copies = Int where 1 <= it <= max_copies
 
 pub data Document {
   key id: Int,
+  // It's drawn at random when the document is started, and is empty in an older one.
+  stamp: Text = "",
   name: Text = "",
   pages: Pages,
   paper: Paper = :b4,
@@ -20,6 +22,12 @@ pub data Document {
   // Whether the print file leaves out the blank sides that it can. See `printed_sides`.
   skips_blank_sides: Bool = false,
 }
+
+// Ids start again at 1 once the site's data is cleared. So whatever a tab keeps or asks about a
+// document goes by this, and not by its id alone.
+pub data Identity { id: Int, stamp: Text }
+
+pub fn Document.identity(self) -> Identity { Identity { id: @id, stamp: @stamp } }
 
 pub type Change =
   | rename(Text)
@@ -42,7 +50,7 @@ pub type Change =
 
 pub fn Document.apply(edit self, change: Change) {
   claim is_outcome(change, old self, self)
-  claim @id == old @id
+  claim @id == old @id and @stamp == old @stamp
 
   match change {
     :rename(name) => @name = name

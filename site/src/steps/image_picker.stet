@@ -5,6 +5,7 @@ import widgets/dialog
 import widgets/toasts
 import ../order
 import ../paper/artwork
+import ../rules/document { Identity }
 import ../rules/pages { PageNumber, max_pages }
 
 // A folder may have hundreds of other files.
@@ -24,10 +25,10 @@ fn warn_of(left_out: [Text]) {
 }
 
 // Gives the file a page for each image, and asks what to do with any pages that are over.
-fn fit_file(document_id: Int, image_count: PageNumber) {
+fn fit_file(owner: Identity, image_count: PageNumber) {
   // This also takes in any save that this tab has missed, so the length below is the true one.
-  order.change(document_id, :lengthen(image_count))
-  document = order.documents.first_where(it => it.id == document_id) else return
+  order.change(owner, :lengthen(image_count))
+  document = order.documents.first_where(it => it.identity() == owner) else return
   page_count = document.pages.count()
   if page_count == image_count { return }
 
@@ -38,11 +39,11 @@ fn fit_file(document_id: Int, image_count: PageNumber) {
     decline: "Keep {page_count} pages",
     is_destructive: true,
   ) {
-    order.change(document_id, :resize(image_count))
+    order.change(owner, :resize(image_count))
   }
 }
 
-pub view ImagePicker(document_id: Int) {
+pub view ImagePicker(owner: Identity) {
   action use(files: List<File>) {
     skip if running
 
@@ -55,8 +56,8 @@ pub view ImagePicker(document_id: Int) {
       return
     }
 
-    await fit_file(document_id, count)
-    artwork.show(document_id, images)
+    await fit_file(owner, count)
+    artwork.show(owner, images)
     toasts.show(
       "Showing {count.with_noun("image", "images")} in the order of their names. They stay on this device, until you reload."
     )
@@ -65,12 +66,12 @@ pub view ImagePicker(document_id: Int) {
   }
 
   <uploads.DropZone class="images" on.files={use(value)}>
-    if artwork.image_of(document_id, 1) is none {
+    if artwork.image_of(owner, 1) is none {
       <uploads.FileButton accept={artwork.content_types.join(",")} on.files={use(value)}>
         <Icon name={icons.images}/>"Use my images"
       </uploads.FileButton>
     } else {
-      <button on.click={artwork.show(document_id, [])}>
+      <button on.click={artwork.show(owner, [])}>
         <Icon name={icons.image_off}/>"Remove my images"
       </button>
     }

@@ -35,7 +35,7 @@ pub view PagesStep(document: Document, on.change: Change) {
     <button on.click={@is_entering_range = true}>
       <Icon name={icons.calculator}/>"Enter a range"
     </button>
-    <ImagePicker document_id={document.id}/>
+    <ImagePicker owner={document.identity()}/>
   </div>
   if @is_entering_range {
     <RangePad
@@ -65,7 +65,7 @@ pub view PagesStep(document: Document, on.change: Change) {
         on.click={on.change(:set_selected(page.number, not page.is_selected))}
       >
         <PageFace page={page} document={document}/>
-        if artwork.image_of(document.id, page.number) is some(image) {
+        if artwork.image_of(document.identity(), page.number) is some(image) {
           <span class="file-name">{image.name}</span>
         }
         if page.is_selected { <span class="tick"><Icon name={icons.check}/></span> }
