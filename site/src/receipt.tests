@@ -1,5 +1,6 @@
-import test_tabs { css }
-import ./visits { choose, enter, go_to, open_new, order_sample }
+import test_tabs { BrowserTab, css }
+import ./rules/examples { booklet }
+import ./visits { choose, enter, go_to, open_new, open_order, order_sample }
 
 with test_tabs
 
@@ -33,4 +34,31 @@ test "an order with no pages costs nothing" {
   tab.click(css(".basket"))
   expect tab.is_visible("Nothing to print yet.")
   expect tab.texts(css(".total")) == ["Total for 0 sheets ¥0"]
+}
+
+// Nothing is cut off, or has to be scrolled to sideways.
+fn is_whole(tab: BrowserTab) -> Bool {
+  ["html", ".receipt", ".charges", ".charges td", ".charges th"].all(
+    part => not tab.overflows_horizontally(css(part))
+  )
+}
+
+test "the sample's receipt is whole on a narrow phone" {
+  tab = order_sample()
+  tab.resize(each(320, 360), 640)
+  expect tab.texts(css(".charges td:not(:first-child)")) == ["25", "¥1,250", "5", "¥50"]
+  expect is_whole(tab)
+}
+
+test "so is one with a long title and a high price" {
+  tab = open_order([
+    booklet(120, [
+      :set_folding(:two_sided), :set_paper(:a3), :set_all_color(true), :set_color(120, false),
+      :set_copies(99), :rename("W".repeat(60)),
+    ]),
+  ])
+  tab.resize(each(320, 360), 640)
+  expect tab.texts(css(".charges td:not(:first-child), .total strong"))
+    == ["11,781", "¥942,480", "99", "¥990", "¥943,470"]
+  expect is_whole(tab)
 }
