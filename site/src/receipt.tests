@@ -1,5 +1,8 @@
+import random
 import test_tabs { BrowserTab, css }
+import ./rules/document { Change }
 import ./rules/examples { booklet }
+import ./rules/paper { Folding, Paper }
 import ./visits { choose, enter, go_to, open_new, open_order, order_sample }
 
 with test_tabs
@@ -61,4 +64,40 @@ test "so is one with a long title and a high price" {
   expect tab.texts(css(".charges td:not(:first-child), .total strong"))
     == ["11,781", "¥942,480", "99", "¥990", "¥943,470"]
   expect is_whole(tab)
+}
+
+const titles: List<Text> = [
+  "",
+  "Night Train Cats",
+  "W".repeat(60),
+  "猫".repeat(60),
+  "ab ".repeat(20),
+]
+
+// The dearest document has the widest amount, and with all its blanks, the most sides too.
+fn dearest() -> Document {
+  changes: List<Change> = [:set_folding(:two_sided), :set_paper(:a3), :set_all_color(true)]
+  booklet(
+    120,
+    changes + [:set_copies(99)] + List.filled_by(120, i => Change.set_blanks_before(i + 1, 3)),
+  )
+}
+
+test "any order's receipt is whole at any width from 320 pixels up" {
+  set_time_limit(120s)
+  (seed, dear_count) = each((1, 0), (2, 0), (3, 1), (4, 12))
+  var rng = random.new(seed)
+  drawn = List.filled_by(1 + rng.below(4), _ => booklet(1 + rng.below(120), [
+    :rename(titles[rng.below(titles.size)]), :set_paper(Paper.all[rng.below(4)]),
+    :set_folding(Folding.all[rng.below(3)]), :set_all_color(rng.below(2) == 0),
+    :set_copies(1 + rng.below(99)),
+  ]))
+
+  tab = open_order(drawn + List.filled(dear_count, dearest()))
+
+  // The layout changes at each of the wider ones.
+  for width in [320, 360, 384, 544, 608, 960][..] + List.filled_by(8, _ => 320 + rng.below(320)) {
+    tab.resize(width, 640)
+    expect is_whole(tab)
+  }
 }
