@@ -28,6 +28,13 @@
   white-space: nowrap;
 }
 
+/* A high price goes on a line of its own, so that it doesn't widen the page. */
+.top .basket {
+  flex-shrink: 1;
+  text-align: center;
+  white-space: normal;
+}
+
 .unreadable { margin: 1rem var(--gutter) 0 }
 
 @media (width < 34rem) {
@@ -36,6 +43,11 @@
     opacity: 0;
     pointer-events: none;
   }
+}
+
+@media (width < 22rem) {
+  .top .basket { padding-inline: 0.6rem }
+  .basket :global(svg) { display: none }
 }
 
 @media print {

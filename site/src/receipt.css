@@ -23,6 +23,14 @@ h2 {
   --row-background: white;
 }
 
+/* The figures get the width that they need, and the title wraps in what's left. */
+.charges :global(table) {
+  table-layout: auto;
+  min-width: 0;
+}
+
+.charges :global(th:first-child) { width: 100% }
+
 .charges :global(:is(th, td)) {
   min-width: 0;
   padding-inline: 0.3rem;
@@ -40,14 +48,19 @@ h2 {
 
 .total {
   display: flex;
-  gap: 1rem;
+  flex-wrap: wrap;
+  gap: 0 1rem;
   align-items: baseline;
-  justify-content: space-between;
   padding-top: 0.7rem;
   border-top: 2px dashed #8a857c;
 }
 
-.total strong { font-size: 1.9rem }
+.total span { flex: 1 }
+
+.total strong {
+  margin-inline-start: auto;
+  font-size: 1.9rem;
+}
 
 .purse {
   display: flex;

@@ -12,8 +12,8 @@ pub view Receipt(documents: List<Document>) {
   live sheets = documents.sum(document => bill(document).sheets * document.copies)
   live columns = [
     data_table.column("title", "Item", sortable: false, cell_class: "wrap"),
-    data_table.column("sides", "Sides", sortable: false, width: 68),
-    data_table.column("yen", "Amount", sortable: false, width: 104),
+    data_table.column("sides", "Sides", sortable: false),
+    data_table.column("yen", "Amount", sortable: false),
   ]
   live table =
     data_table.table(@lines, line => "{line.document_id} {line.kind}", @columns, is_paged: false)
