@@ -45,7 +45,7 @@
   }
 }
 
-@media (width < 22rem) {
+@media (width < 24rem) {
   .top .basket { padding-inline: 0.6rem }
   .basket :global(svg) { display: none }
 }
