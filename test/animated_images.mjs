@@ -8,7 +8,7 @@ import fs from "node:fs"
 import path from "node:path"
 import { setTimeout as sleep } from "node:timers/promises"
 import zlib from "node:zlib"
-import { choose_files, click, close, downloads, folder, open_tab, run, send, text, until } from "./helpers/chromium.mjs"
+import { choose_files, click, close, downloads, folder, open_tab, origin, run, send, text, until } from "./helpers/chromium.mjs"
 import { deflated_rows, gif, png, webp } from "./helpers/images.mjs"
 
 const [white, red] = [[255, 255, 255], [255, 0, 0]]
@@ -18,11 +18,8 @@ const size = { width: 1100, height: 1550 }
 async function order(images) {
   const all = images.map((_, i) => ({ number: i + 1, is_color: true }))
   const documents = [{ id: 1, pages: { all }, paper: "b5", folding: "one_sided" }]
-  await run(`{
-    localStorage.order = ${JSON.stringify(JSON.stringify({ documents, next_id: 2 }))}
-    document.body.remove()
-    location.search = "?document=1&step=pages"
-  }`)
+  await run(`localStorage.order = ${JSON.stringify(JSON.stringify({ documents, next_id: 2 }))}`)
+  await send("Page.navigate", { url: `${origin}/?document=1&step=pages` })
   await choose(images)
 }
 
@@ -39,7 +36,9 @@ async function choose(images) {
 // The number and the color of each page that's on the screen, once its image has had time to play.
 async function pages_shown(time = 300) {
   const faces = `[...document.querySelectorAll(".face:not(.blank, .leaf > :not(.showing) *)")]`
+  await run("new Promise(drawn => requestAnimationFrame(() => requestAnimationFrame(drawn)))")
   await until(async () => (await run(`${faces}.every(face => face.querySelector("img")?.naturalWidth)`)).value)
+  await run(`Promise.all(${faces}.map(face => face.querySelector("img").decode()))`)
   await sleep(time)
   const shown = [], count = (await run(`${faces}.length`)).value
   for (let i = 0; i < count; i++) {

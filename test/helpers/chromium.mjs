@@ -19,7 +19,7 @@ const server = http.createServer((request, response) => {
   response.writeHead(200, { "content-type": types[path.extname(name)] ?? "" }).end(fs.readFileSync(name))
 }).listen(0, "127.0.0.1")
 await once(server, "listening")
-const origin = `http://127.0.0.1:${server.address().port}`
+export const origin = `http://127.0.0.1:${server.address().port}`
 
 // Chromium's own sandbox won't run as root.
 const flags = ["--headless", "--remote-debugging-pipe", `--user-data-dir=${folder}/profile`]
@@ -42,7 +42,7 @@ export async function send(method, params) {
   return reply.result
 }
 
-export const run = async expression => (await send("Runtime.evaluate", { expression, userGesture: true })).result
+export const run = async expression => (await send("Runtime.evaluate", { expression, userGesture: true, awaitPromise: true })).result
 export const text = async () => (await run("document.body?.innerText")).value ?? ""
 
 export async function until(condition) {
