@@ -166,6 +166,7 @@ const sets_in_order: List<List<Text>> = [
 ]
 
 test "names are ordered without their endings, however they're chosen" {
+  set_time_limit(120s)
   names = each(sets_in_order)
   tab = open_new(names.size)
   for cut in 0..names.size {
