@@ -1,6 +1,6 @@
 import test_tabs { css, open_tab }
 import ./editor { Step }
-import ./visits { enter, go_to, meter, open_new, open_sample }
+import ./helpers/visits { enter, go_to, meter, open_new, open_sample }
 
 with test_tabs
 

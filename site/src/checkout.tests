@@ -1,5 +1,5 @@
 import test_tabs { css, role }
-import ./visits { go_to, open_new, order_sample }
+import ./helpers/visits { go_to, open_new, order_sample }
 
 with test_tabs
 

@@ -1,8 +1,8 @@
 // No claim reaches what a view draws, so these read whole books back from the screen.
 import test_tabs { BrowserTab, css, open_tab }
-import ./rules/examples { FileMarks, Marks, marked_booklet }
+import ./helpers/examples { FileMarks, Marks, marked_booklet }
+import ./helpers/visits { choose, go_to, meter, open_new, open_stored }
 import ./rules/paper { Folding, Paper, Spine }
-import ./visits { choose, go_to, meter, open_new, open_stored }
 
 with test_tabs
 

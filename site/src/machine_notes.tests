@@ -1,12 +1,12 @@
 import random
 import test_tabs { BrowserTab, css }
-import ./rules/document { Change }
-import ./rules/examples {
+import ./helpers/examples {
   FileMarks, Marks, booklet, card, class_notes, handout, marked_booklet, mended_sample, skipping,
 }
+import ./helpers/visits { enter, open_order, open_stored, order_sample }
+import ./rules/document { Change }
 import ./rules/paper { Folding, Paper }
 import ./rules/sample { sample_zine }
-import ./visits { enter, open_order, open_stored, order_sample }
 
 with test_tabs
 

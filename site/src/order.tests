@@ -1,8 +1,8 @@
 import json
 import random
 import test_tabs { BrowserTab, css, open_tab, role }
+import ./helpers/visits { choose, enter, go_to, open_new, open_sample, order_sample, saved_by }
 import ./rules/pages { Pages }
-import ./visits { choose, enter, go_to, open_new, open_sample, order_sample, saved_by }
 
 with test_tabs
 

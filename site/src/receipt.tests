@@ -1,9 +1,9 @@
 import random
 import test_tabs { BrowserTab, css }
+import ./helpers/examples { booklet }
+import ./helpers/visits { choose, enter, go_to, open_new, open_order, order_sample }
 import ./rules/document { Change }
-import ./rules/examples { booklet }
 import ./rules/paper { Folding, Paper }
-import ./visits { choose, enter, go_to, open_new, open_order, order_sample }
 
 with test_tabs
 

@@ -1,5 +1,5 @@
 import test_tabs { css }
-import ./visits { enter, go_to, open_sample, order_sample, saved_by }
+import ./helpers/visits { enter, go_to, open_sample, order_sample, saved_by }
 
 with test_tabs
 

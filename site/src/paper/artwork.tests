@@ -1,7 +1,7 @@
 import random
 import test_tabs { BrowserTab, css, open_tab, role, wait }
-import ../printing/saves { choose_images, save, scan, scans }
-import ../visits { go_to, open_sample, saved_by }
+import ../helpers/downloads { choose_images, save, scan, scans }
+import ../helpers/visits { go_to, open_sample, saved_by }
 
 with test_tabs
 

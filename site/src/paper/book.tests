@@ -1,5 +1,5 @@
 import test_tabs { BrowserTab, css, open_blank_tab, open_tab }
-import ../visits { swipe }
+import ../helpers/visits { swipe }
 
 with test_tabs
 

@@ -1,8 +1,8 @@
 import test_tabs { css, wait }
-import ../rules/examples { booklet, handout, mended_sample }
+import ../helpers/bitmaps { Color, png, row_of }
+import ../helpers/downloads { last_file, order_with, page_in, reach_of, save, scans, sides_of }
+import ../helpers/examples { booklet, handout, mended_sample }
 import ../rules/sample { sample_zine }
-import ./saves { last_file, order_with, page_in, reach_of, save, scans, sides_of }
-import ./bitmaps { Color, png, row_of }
 
 with test_tabs
 

@@ -1,4 +1,4 @@
-import ./printouts { read_pdf }
+import ../helpers/printouts { read_pdf }
 
 const b4 = Area { width: 364_000, height: 257_000 }
 

@@ -1,11 +1,11 @@
 import json
 import test_tabs { BrowserTab, css, open_tab, wait }
+import ../helpers/bitmaps { Color, png }
+import ../helpers/downloads { choose_images, last_file, order_with, save, scan, scans, sides_of }
+import ../helpers/examples { booklet, card, class_notes, mended_sample, skipping }
+import ../helpers/visits { choose, enter, go_to, open_stored, order_sample, saved_by, skip_switch }
 import ../rules/document { Change }
-import ../rules/examples { booklet, card, class_notes, mended_sample, skipping }
 import ../rules/sample { sample_zine }
-import ../visits { choose, enter, go_to, open_stored, order_sample, saved_by, skip_switch }
-import ./bitmaps { Color, png }
-import ./saves { choose_images, last_file, order_with, save, scan, scans, sides_of }
 
 with test_tabs
 

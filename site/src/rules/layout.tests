@@ -1,4 +1,4 @@
-import ./examples { booklet, sketch }
+import ../helpers/examples { booklet, sketch }
 import ./document { Change }
 
 fn laid_out(page_count: PageNumber, changes: [Change] = []) -> Text {

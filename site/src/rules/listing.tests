@@ -1,5 +1,5 @@
+import ../helpers/examples { booklet }
 import ./document { Change }
-import ./examples { booklet }
 
 expect write([1, 2, 3, 7, 9, 10]) == "1-3, 7, 9-10"
 expect write([]) == ""

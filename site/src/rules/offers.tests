@@ -1,4 +1,4 @@
-import ./examples { booklet, sketch }
+import ../helpers/examples { booklet, sketch }
 import ./layout { lay_out }
 
 fn add_blank(page: PageNumber) -> Change { :set_blanks_before(page, 1) }

@@ -1,4 +1,4 @@
-import ./examples { booklet }
+import ../helpers/examples { booklet }
 
 test "an even page faces the next, and an odd one has it on its back" {
   expect splits(booklet(8, [:pair(2), :pair(5)])) == [Split { first: 5, cause: :page_turn }]

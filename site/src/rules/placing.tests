@@ -1,4 +1,4 @@
-import ./examples { booklet, handout }
+import ../helpers/examples { booklet, handout }
 import ./paper { Paper }
 import ./plan { plan_of }
 

@@ -1,7 +1,7 @@
-import ./document { Change }
-import ./examples {
+import ../helpers/examples {
   FileMarks, booklet, card, class_notes, handout, marked_booklet, mended_sample, skipping,
 }
+import ./document { Change }
 import ./paper { Folding }
 import ./sample { sample_zine }
 

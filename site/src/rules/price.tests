@@ -1,5 +1,5 @@
+import ../helpers/examples { booklet, card, class_notes, skipping }
 import ./document { Change }
-import ./examples { booklet, card, class_notes, skipping }
 import ./pages { PageNumber }
 import ./paper { Folding }
 

@@ -1,5 +1,5 @@
+import ../helpers/examples { booklet, sketch }
 import ./document { Change }
-import ./examples { booklet, sketch }
 import ./pages { PageNumber }
 
 fn sheets_of(page_count: PageNumber, changes: [Change] = []) -> List<Text> {

@@ -1,4 +1,4 @@
-import ../printing/bitmaps { Color, png }
+import ../helpers/bitmaps { Color, png }
 
 const photo: [u8] = embed "../printing/turned.jpg"
 

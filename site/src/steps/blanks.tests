@@ -1,7 +1,7 @@
 import test_tabs { BrowserTab, css }
-import ../rules/examples { FileMarks, booklet, marked_booklet, skipping }
+import ../helpers/examples { FileMarks, booklet, marked_booklet, skipping }
+import ../helpers/visits { choose, go_to, meter, open_new, open_sample, open_stored }
 import ../rules/paper { Folding }
-import ../visits { choose, go_to, meter, open_new, open_sample, open_stored }
 
 with test_tabs
 

@@ -1,5 +1,5 @@
 import test_tabs { css }
-import ../visits { choose, go_to, meter, open_new }
+import ../helpers/visits { choose, go_to, meter, open_new }
 
 with test_tabs
 

@@ -2,10 +2,10 @@ import codec
 import json
 import random
 import test_tabs { BrowserTab, becomes_true, css, open_tab }
-import ../printing/saves { last_file, save, scan, sides_of }
+import ../helpers/downloads { last_file, save, scan, sides_of }
+import ../helpers/examples { booklet }
+import ../helpers/visits { go_to, open_new, open_sample, open_stored, saved_by }
 import ../rules/basket { Basket }
-import ../rules/examples { booklet }
-import ../visits { go_to, open_new, open_sample, open_stored, saved_by }
 
 with test_tabs
 

@@ -1,5 +1,5 @@
 import test_tabs { css, role }
-import ../visits { meter, open_new }
+import ../helpers/visits { meter, open_new }
 
 with test_tabs
 

@@ -1,5 +1,5 @@
 import test_tabs { css }
-import ../visits { choose, enter, go_to, open_new, open_sample, swipe }
+import ../helpers/visits { choose, enter, go_to, open_new, open_sample, swipe }
 
 with test_tabs
 

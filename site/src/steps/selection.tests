@@ -1,5 +1,5 @@
 import test_tabs { css, open_tab }
-import ../visits { enter, meter, open_new }
+import ../helpers/visits { enter, meter, open_new }
 
 with test_tabs
 

@@ -1,6 +1,6 @@
 import test_tabs { css, open_tab }
-import ../rules/examples { card, class_notes, handout, skipping }
-import ../visits { choose, go_to, meter, open_new, open_sample, open_stored, skip_switch }
+import ../helpers/examples { card, class_notes, handout, skipping }
+import ../helpers/visits { choose, go_to, meter, open_new, open_sample, open_stored, skip_switch }
 
 with test_tabs
 

@@ -1,8 +1,8 @@
-// Helpers for the tests of the rules.
-import ./document { Change, Document }
-import ./layout { Slot }
-import ./pages { BlankCount, PageNumber, Pages }
-import ./sample { sample_zine }
+// Documents for tests to start from, and a short way to write a book.
+import ../rules/document { Change, Document }
+import ../rules/layout { Slot }
+import ../rules/pages { BlankCount, PageNumber, Pages }
+import ../rules/sample { sample_zine }
 
 // A B4 booklet with its spine on the right, after these changes.
 pub fn booklet(page_count: PageNumber, changes: [Change] = []) -> Document {

@@ -1,9 +1,9 @@
-// Helpers for the page tests of the print file.
+// Saves a print file from the page, and says what is on its sides.
 import test_tabs { BrowserTab, css, wait }
 import ../rules/document { Document }
-import ../visits { open_stored }
-import ./printouts { Print, Printout, read_pdf }
 import ./bitmaps { Color, png, row_of }
+import ./printouts { Print, Printout, read_pdf }
+import ./visits { open_stored }
 
 // Page n's image is a brown whose green, and whose gray, are n twenties and less than one more.
 pub fn scan(page: Int, width: Int = 1820, height: Int = 2570) -> List<u8> {

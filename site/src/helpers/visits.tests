@@ -1,8 +1,8 @@
-// Helpers for the page tests.
+// Opens the page with an order in it, and does what many tests do there.
 import json
 import test_tabs { BrowserTab, css, open_tab }
-import ./rules/basket { Basket }
-import ./rules/document { Document }
+import ../rules/basket { Basket }
+import ../rules/document { Document }
 
 // Opens the sample at its first step.
 pub fn open_sample() -> BrowserTab {
