@@ -1,5 +1,5 @@
-import test_tabs { css, role }
-import ./helpers/visits { go_to, open_new, order_sample }
+import test_tabs { css }
+import ./helpers/visits { go_to, open_new, order_sample, start_over }
 
 with test_tabs
 
@@ -22,8 +22,7 @@ test "starting over asks first" {
   tab.click("Start over")
   tab.click("Keep it")
   expect tab.count(css(".document")) == 1
-  tab.click("Start over")
-  tab.click(role(:button, "Empty the order"))
+  start_over(tab)
   expect tab.is_visible("Try the sample")
 }
 

@@ -3,7 +3,7 @@ import test_tabs { BrowserTab, css }
 import ./helpers/examples {
   FileMarks, Marks, booklet, card, class_notes, handout, marked_booklet, mended_sample, skipping,
 }
-import ./helpers/visits { enter, open_order, open_stored, order_sample }
+import ./helpers/visits { enter, open_order, order_sample }
 import ./rules/document { Change }
 import ./rules/paper { Folding, Paper }
 import ./rules/sample { sample_zine }
@@ -16,11 +16,7 @@ fn page_lines(tab: BrowserTab) -> List<Text> {
   List.filled_by(labels.size - 1, i => "{labels[i]}: {values[i]}")
 }
 
-fn slip_of(document: Document) -> List<Text> {
-  tab = open_stored(document)
-  tab.visit("/")
-  page_lines(tab)
-}
+fn slip_of(document: Document) -> List<Text> { page_lines(open_order([document])) }
 
 test "the sample's slip gives the new file's color pages, on the screen and on paper" {
   tab = order_sample()
@@ -73,9 +69,8 @@ test "the new file can be longer than any that's described" {
 test "the longest new file has all its color pages listed, and fits a phone" {
   var document = booklet(120, [:set_all_color(true)])
   for number in 1..=120 { document.apply(:set_blanks_before(number, 3)) }
-  tab = open_stored(document)
+  tab = open_order([document])
   tab.resize(360, 640)
-  tab.visit("/")
   every_fourth = List.filled_by(120, i => "{4 * i + 4}").join(", ")
   expect page_lines(tab)[1..] == ["In color: 1-120", "In color in the new file: {every_fourth}"]
   expect not tab.overflows_horizontally(css("html"))
@@ -105,8 +100,7 @@ test "whoever follows the slip prints just their color pages in color" (
 ) {
   set_time_limit(120s)
   if file.all(marks => marks.is_left_out) { return }
-  tab = open_stored(Document { ..marked_booklet(file), folding, has_back_cover })
-  tab.visit("/")
+  tab = open_order([Document { ..marked_booklet(file), folding, has_back_cover }])
 
   lines = tab.texts(css(".notes dd"))
   (new_file, in_color) = (follow(lines[0]), follow(lines[lines.size - 2]))
@@ -121,14 +115,11 @@ test "whoever follows the slip prints just their color pages in color" (
 
 // What to set at the machine, the color sides and the total.
 fn with_print_file(document: Document) -> List<Text> {
-  tab = open_stored(document)
-  tab.visit("/")
-  tab.texts(css(".settings dd, .total strong"))
+  open_order([document]).texts(css(".settings dd, .total strong"))
 }
 
 test "the slip has a part for the print file, on the screen and on paper, with no images" {
-  tab = open_stored(mended_sample())
-  tab.visit("/")
+  tab = open_order([mended_sample()])
   tab.set_printing(each(false, true))
   expect tab.texts(css("h3, .settings > *, .total strong")) == [
     "With the print file",

@@ -1,12 +1,12 @@
 import json
 import random
-import test_tabs { BrowserTab, css, open_tab, role }
-import ./helpers/visits { choose, enter, go_to, open_new, open_sample, order_sample, saved_by }
+import test_tabs { BrowserTab, css, open_tab }
+import ./helpers/visits {
+  choose, enter, go_to, open_new, open_sample, order_sample, sample_copies, saved_by, start_over,
+}
 import ./rules/pages { Pages }
 
 with test_tabs
-
-const copies = "Copies of Night Train Cats"
 
 fn add_titled(tab: BrowserTab, title: Str) {
   tab.click("Add a document")
@@ -27,7 +27,7 @@ test "the order is priced by its copies, and outlasts a reload" {
   tab = order_sample()
   expect tab.texts(css(".format")) == ["B5 booklet, folded from B4 · 12 pages"]
   expect tab.texts(css(".basket")) == ["Order ¥1,300"]
-  tab.click("{copies}: fewer")
+  tab.click("{sample_copies}: fewer")
   tab.reload()
   expect tab.texts(css(".cost")) == ["¥1,040"]
 }
@@ -35,21 +35,21 @@ test "the order is priced by its copies, and outlasts a reload" {
 test "a number of copies that's out of range is refused" {
   tab = order_sample()
   for typed in ["0", "100"] {
-    tab.type(copies, typed)
+    tab.type(sample_copies, typed)
     tab.press("enter")
-    expect tab.value(copies) == "5"
+    expect tab.value(sample_copies) == "5"
   }
 
-  expect tab.screen().contains("{copies} must be from 1 to 99.")
+  expect tab.screen().contains("{sample_copies} must be from 1 to 99.")
 }
 
 test "Undo brings back a document that was removed, and Redo removes it again" {
   tab = order_sample()
-  tab.click("{copies}: more")
+  tab.click("{sample_copies}: more")
   tab.click("Remove Night Train Cats")
   expect tab.is_visible("Try the sample")
   tab.click("Undo")
-  expect tab.value(copies) == "6"
+  expect tab.value(sample_copies) == "6"
   tab.click("Redo")
   expect tab.is_visible("Try the sample") and tab.is_disabled("Redo")
 }
@@ -57,10 +57,10 @@ test "Undo brings back a document that was removed, and Redo removes it again" {
 test "two tabs share the order, and neither can undo the other's work" {
   first = order_sample()
   second = open_tab("/")
-  second.click("{copies}: more")
-  expect first.value(copies) == "6" and first.is_disabled("Undo")
-  first.click("{copies}: more")
-  expect second.value(copies) == "7"
+  second.click("{sample_copies}: more")
+  expect first.value(sample_copies) == "6" and first.is_disabled("Undo")
+  first.click("{sample_copies}: more")
+  expect second.value(sample_copies) == "7"
 }
 
 test "a damaged order is set aside" {
@@ -121,8 +121,7 @@ test "a document that's added after a removal or an Undo gets an id of its own" 
   expect tab.texts(css(".document h2")) == ["Second", "Third", "Fourth"]
   expect tab.texts(css(".cost")) == ["¥40", "¥80", "¥40"]
 
-  tab.click("Start over")
-  tab.click(role(:button, "Empty the order"))
+  start_over(tab)
   tab.click("Try the sample")
   expect tab.address().contains("document=5&")
 }
@@ -139,12 +138,12 @@ test "two tabs that edit one document keep each other's changes" {
 
 test "Undo leaves a document that another tab added while this one was frozen" {
   tab = order_sample()
-  tab.click("{copies}: more")
+  tab.click("{sample_copies}: more")
   add_elsewhere(tab, is_heard: false)
-  if each(false, true) { tab.click("{copies}: more") }
+  if each(false, true) { tab.click("{sample_copies}: more") }
   tab.click("Undo")
   expect tab.texts(css(".document h2")) == ["Night Train Cats", "Elsewhere"]
-  expect tab.value(copies) == "6" and tab.is_disabled("Undo")
+  expect tab.value(sample_copies) == "6" and tab.is_disabled("Undo")
 }
 
 type Move = add | more_copies | remove | start_over | undo | redo | heard_save | missed_save
@@ -168,10 +167,7 @@ fn make_move(tab: BrowserTab, move: Move) {
     :add => add_by(tab, "Add a document")
     :more_copies => tab.click(css("{first} .stepper button:last-child"))
     :remove => tab.click(css("{first} .tools .icon"))
-    :start_over => {
-      tab.click("Start over")
-      tab.click(role(:button, "Empty the order"))
-    }
+    :start_over => start_over(tab)
   }
 }
 

@@ -1,15 +1,13 @@
 import test_tabs { css }
-import ./helpers/visits { enter, go_to, open_sample, order_sample, saved_by }
+import ./helpers/visits { enter, go_to, open_sample, order_sample, sample_copies, saved_by }
 
 with test_tabs
 
-const copies = "Copies of Night Train Cats"
-
 test "a mistyped number of copies is answered with the range, and put back" {
   tab = order_sample()
-  enter(tab, copies, each("1.5", "abc", ""))
-  expect tab.value(copies) == "5" and tab.texts(css(".total strong")) == ["¥1,300"]
-  expect tab.has_text(css(".toast"), "{copies} must be from 1 to 99.")
+  enter(tab, sample_copies, each("1.5", "abc", ""))
+  expect tab.value(sample_copies) == "5" and tab.texts(css(".total strong")) == ["¥1,300"]
+  expect tab.has_text(css(".toast"), "{sample_copies} must be from 1 to 99.")
   tab.click("Dismiss")
   expect not tab.screen().contains("Dismiss")
 }
@@ -24,7 +22,7 @@ test "a mistyped length is answered in the same way" {
 
 test "full-width digits are a number" {
   tab = order_sample()
-  enter(tab, copies, "１２")
+  enter(tab, sample_copies, "１２")
   expect tab.texts(css(".sum")) == ["¥3,120 12 copies"]
 }
 
@@ -67,7 +65,12 @@ test "whatever is entered, the field ends up with the number in force, or says t
   exit: Exit,
 ) {
   set_time_limit(120s)
-  (field, was, most) = if is_copies { (copies, 5, 99) } else { ("Pages in the file", 10, 120) }
+  (field, was, most) = if is_copies {
+    (sample_copies, 5, 99)
+  } else {
+    ("Pages in the file", 10, 120)
+  }
+
   tab = order_sample()
   if not is_copies { tab.visit("/?document=1&step=pages") }
   tab.type(field, keys.map(key => key.text).join(""))

@@ -1,6 +1,6 @@
 // Opens the page with an order in it, and does what many tests do there.
 import json
-import test_tabs { BrowserTab, css, open_tab }
+import test_tabs { BrowserTab, css, open_tab, role }
 import ../rules/basket { Basket }
 import ../rules/document { Document }
 
@@ -52,6 +52,13 @@ pub fn go_to(tab: BrowserTab, step: Str) { tab.click(css(".step-name", text: ste
 
 pub fn choose(tab: BrowserTab, title: Str) { tab.click(css(".choice strong", text: title)) }
 
+pub fn start_over(tab: BrowserTab) {
+  tab.click("Start over")
+  tab.click(role(:button, "Empty the order"))
+}
+
+// The labels of two controls.
+pub const sample_copies = "Copies of Night Train Cats"
 pub const skip_switch = "Skip blank sides in the print file"
 
 // Drags across the book.

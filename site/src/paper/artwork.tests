@@ -1,25 +1,18 @@
 import random
-import test_tabs { BrowserTab, css, open_tab, role, wait }
-import ../helpers/downloads { choose_images, save, scan, scans }
-import ../helpers/visits { go_to, open_sample, saved_by }
+import test_tabs { BrowserTab, css, open_tab, wait }
+import ../helpers/downloads { has_changed, is_saved, save, status }
+import ../helpers/scans { drop_and_order, drop_files, image_names, numbered, scans, strips }
+import ../helpers/visits { go_to, open_sample, saved_by, start_over }
 
 with test_tabs
-
-const is_saved = "Print file saved"
-const has_changed = "Changed since you saved the print file"
 
 fn save_sample() -> BrowserTab {
   tab = open_sample()
   go_to(tab, "Pages")
-  choose_images(tab, scans(10, 1100, 100))
+  drop_and_order(tab, scans(10, 1100, 100))
   save(tab)
-  expect tab.texts(css(".saving .notice")) == [is_saved]
+  expect status(tab) == is_saved
   tab
-}
-
-fn start_over(tab: BrowserTab) {
-  tab.click("Start over")
-  tab.click(role(:button, "Empty the order"))
 }
 
 test "once the site's data is cleared, a new document has no images and was never saved" {
@@ -43,31 +36,24 @@ test "Undo brings a document back with its images, and its file still saved" {
   tab = save_sample()
   if each(true, false) { tab.click("Remove Night Train Cats") } else { start_over(tab) }
   tab.click("Undo")
-  expect tab.texts(css(".saving .notice")) == [is_saved]
+  expect status(tab) == is_saved
   tab.click("Change Night Train Cats")
   go_to(tab, "Pages")
-  expect tab.texts(css(".file-name")) == List.filled_by(10, i => "p{i + 1}.png")
-}
-
-// Drops images whose names begin with `mark`, at the Pages step.
-fn drop_marked(tab: BrowserTab, mark: Str, count: Int) {
-  names = List.filled_by(count, i => "{mark} {i + 1}.png")
-  for name in names { tab.add_file(name, "image/png", scan(1, 1100, 10)) }
-  tab.drop_files(css(".images"), names)
+  expect image_names(tab) == List.filled_by(10, i => "p{i + 1}.png")
 }
 
 test "what's chosen for a document that has gone doesn't reach the one in its place" {
   tab = open_sample()
   go_to(tab, "Pages")
   is_asking = each(true, false)
-  if is_asking { drop_marked(tab, "cat", 2) }
+  if is_asking { drop_files(tab, numbered(strips(2))) }
 
   // Unless it's asking whether to shorten the file, this tab misses what happens.
   other = open_tab("/", browser: "other")
   other.click(each("Start a document", "Try the sample"))
   tab.store(:local, "order", other.stored(:local, "order"), is_heard: is_asking)
 
-  if is_asking { tab.click("Shorten to 2 pages") } else { drop_marked(tab, "cat", 12) }
+  if is_asking { tab.click("Shorten to 2 pages") } else { drop_files(tab, numbered(strips(12))) }
   expect tab.count(css(".file-name")) == 0 and saved_by(tab) == saved_by(other)
 }
 
@@ -108,7 +94,7 @@ test "in either tab, a document has just the images that were chosen for it ther
       :choose => {
         tab.click(css("{card} .tools button:first-child"))
         go_to(tab, "Pages")
-        drop_marked(tab, "art{step}", 8)
+        drop_files(tab, numbered(strips(8), prefix: "art{step} "))
         tab.click(css(".basket"))
         model[at][t].cover = "art{step} 1.png"
         if model[at][t].notice != "" { model[at][t].notice = has_changed }

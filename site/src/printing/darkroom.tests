@@ -1,16 +1,14 @@
 import test_tabs { css, wait }
 import ../helpers/bitmaps { Color, png, row_of }
-import ../helpers/downloads { last_file, order_with, page_in, reach_of, save, scans, sides_of }
+import ../helpers/downloads { last_file, page_in, reach_of, save, sides_of }
 import ../helpers/examples { booklet, handout, mended_sample }
+import ../helpers/scans { order_with, scans, turned_photo }
 import ../rules/sample { sample_zine }
 
 with test_tabs
 
 const black = Color { red: 0, green: 0, blue: 0 }
 const red = Color { red: 255, green: 0, blue: 0 }
-
-// It's stored as 48 × 32 with a black corner at its top left, and marked as turned to the right.
-const turned_photo: [u8] = embed "turned.jpg"
 
 test "the sample's file has one copy's sides, with its pictures at the fold and its grays pure" {
   set_time_limit(120s)

@@ -1,19 +1,16 @@
 import json
 import test_tabs { BrowserTab, css, open_tab, wait }
 import ../helpers/bitmaps { Color, png }
-import ../helpers/downloads { choose_images, last_file, order_with, save, scan, scans, sides_of }
+import ../helpers/downloads { has_changed, is_saved, last_file, save, sides_of, status }
 import ../helpers/examples { booklet, card, class_notes, mended_sample, skipping }
-import ../helpers/visits { choose, enter, go_to, open_stored, order_sample, saved_by, skip_switch }
+import ../helpers/scans { drop_and_order, order_with, scan, scans, turned_photo }
+import ../helpers/visits {
+  choose, enter, go_to, open_order, order_sample, sample_copies, saved_by, skip_switch,
+}
 import ../rules/document { Change }
 import ../rules/sample { sample_zine }
 
 with test_tabs
-
-const photo: [u8] = embed "turned.jpg"
-const is_saved = "Print file saved"
-const has_changed = "Changed since you saved the print file"
-
-fn status(tab: BrowserTab) -> Text { tab.texts(css(".saving .notice")).join(" and ") }
 
 test "with no images nothing is saved, and a button leads to the Pages step" {
   tab = order_sample()
@@ -39,7 +36,11 @@ test "pages whose images are missing or won't open are named together, and can b
 
 test "an image that's cut short or empty doesn't count as opening" {
   whole = scan(2)
-  broken = each(whole[..0].list(), whole[..whole.size / 2].list(), photo[..photo.size - 6].list())
+  broken = each(
+    whole[..0].list(),
+    whole[..whole.size / 2].list(),
+    turned_photo[..turned_photo.size - 6].list(),
+  )
   tab = order_with(booklet(2), [scan(1), broken])
   save(tab)
   expect tab.has_text(css("dialog"), "for page 2.")
@@ -49,8 +50,7 @@ test "an image that's cut short or empty doesn't count as opening" {
 
 test "with no pages selected, there's nothing to save" {
   is_selected = each(true, false)
-  tab = open_stored(booklet(1, [:set_selected(1, is_selected)]))
-  tab.visit("/")
+  tab = open_order([booklet(1, [:set_selected(1, is_selected)])])
   expect tab.is_enabled("Save the print file") == is_selected
 }
 
@@ -161,7 +161,7 @@ test "the document says that it's saved until the file would differ" {
   save(tab)
   expect status(tab) == is_saved
 
-  enter(tab, "Copies of Night Train Cats", "8")
+  enter(tab, sample_copies, "8")
   tab.click("Change Night Train Cats")
   go_to(tab, "Pages")
   enter(tab, "Title", "Owls")
@@ -178,7 +178,7 @@ test "the document says that it's saved until the file would differ" {
 
   tab.click("Change Owls")
   go_to(tab, "Pages")
-  choose_images(tab, scans(10, 1100, 100))
+  drop_and_order(tab, scans(10, 1100, 100))
   expect status(tab) == has_changed
   save(tab)
   expect status(tab) == is_saved
@@ -186,7 +186,7 @@ test "the document says that it's saved until the file would differ" {
 
   tab.click("Add a document")
   go_to(tab, "Pages")
-  choose_images(tab, scans(2, 1100, 100))
+  drop_and_order(tab, scans(2, 1100, 100))
   expect tab.count(css(".document")) == 2 and tab.has_text(css(".document:first-child"), is_saved)
   expect status(tab) == is_saved
 }

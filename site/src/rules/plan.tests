@@ -5,7 +5,7 @@ import ./document { Change }
 import ./paper { Folding }
 import ./sample { sample_zine }
 
-// Writes the sides as the ticket does, with "_" for white.
+// Writes each side as its pages from left to right, with "_" for white, as in "1 10" or "_ 2".
 fn sides_of(document: Document) -> List<Text> {
   plan_of(document).sides
     .map(side => side.map(imprint => if imprint is some(it) { "{it.page}" } else { "_" }).join(" "))

@@ -1,33 +1,20 @@
-import codec
 import json
 import random
 import test_tabs { BrowserTab, becomes_true, css, open_tab }
-import ../helpers/downloads { last_file, save, scan, sides_of }
+import ../helpers/downloads { last_file, save, sides_of }
 import ../helpers/examples { booklet }
+import ../helpers/scans { Upload, drop_files, image_names, named, numbered, scan, strips }
 import ../helpers/visits { go_to, open_new, open_sample, open_stored, saved_by }
 import ../rules/basket { Basket }
 
 with test_tabs
 
-const red_pixel =
-  "iVBORw0KGgoAAAANSUhEUgAAAAEAAAABCAIAAACQd1PeAAAADElEQVR4nGP4z8AAAAMBAQDJ/pLvAAAAAElFTkSuQmCC"
-
-fn add_image(tab: BrowserTab, name: Str) {
-  tab.add_file(name, "image/png", codec.from_base64(red_pixel) else panic("it's base64"))
-}
-
-// Drops p1.png, p2.png and so on.
-fn drop_images(tab: BrowserTab, count: Int) {
-  names = List.filled_by(count, i => "p{i + 1}.png")
-  for name in names { add_image(tab, name) }
-  tab.drop_files(css(".images"), names)
-}
+fn damaged(name: Str) -> Upload { Upload { name, bytes: "damaged".bytes } }
 
 fn drop_cover_on_sample() -> BrowserTab {
   tab = open_sample()
   go_to(tab, "Pages")
-  add_image(tab, "cover.png")
-  tab.drop_files(css(".images"), ["cover.png"])
+  drop_files(tab, named(["cover.png"]))
   tab
 }
 
@@ -60,21 +47,21 @@ test "nothing is asked when there's an image for every page" {
   count = each(10, 12)
   tab = open_sample()
   go_to(tab, "Pages")
-  drop_images(tab, count)
+  drop_files(tab, numbered(strips(count)))
   expect not tab.is_visible(css("dialog"))
   expect tab.value("Pages in the file") == "{count}" and tab.count(css(".file-name")) == count
 }
 
 test "images come by the file chooser too, and pages after them lose their earlier images" {
   tab = open_new(3)
-  add_image(tab, "cover.png")
+  tab.add_file("cover.png", "image/png", scan(1, 1, 1))
   tab.type(css("input[type=file]"), "cover.png")
   tab.click("Keep 3 pages")
-  expect tab.texts(css(".file-name")) == ["cover.png"]
-  drop_images(tab, 3)
-  drop_images(tab, 2)
+  expect image_names(tab) == ["cover.png"]
+  drop_files(tab, numbered(strips(3)))
+  drop_files(tab, numbered(strips(2)))
   tab.click("Keep 3 pages")
-  expect tab.texts(css(".file-name")) == ["p1.png", "p2.png"] and tab.count(css(".tile")) == 3
+  expect image_names(tab) == ["p1.png", "p2.png"] and tab.count(css(".tile")) == 3
 }
 
 test "keeping the length keeps what another tab did while the question was open" {
@@ -109,7 +96,7 @@ test "images take no page or mark from the saved file, unless the customer agree
   saved.add(zine)
   tab.store(:local, "order", json.encode(saved), is_heard: false)
 
-  drop_images(tab, image_count)
+  drop_files(tab, numbered(strips(image_count)))
   expect saved_by(tab).documents[0].pages.all.first_items(4) == zine.pages.all
   expect tab.is_visible(css("dialog")) == (image_count < 4)
   var length = max(image_count, 4)
@@ -125,9 +112,8 @@ test "images take no page or mark from the saved file, unless the customer agree
 
 test "images become the pages in the order of their names, and can be removed" {
   tab = open_new(8)
-  for name in ["p10.png", "p2.png", "p1.png"] { add_image(tab, name) }
-  tab.add_file("notes.txt", "text/plain", "hello".bytes)
-  tab.drop_files(css(".images"), ["p10.png", "notes.txt", "p2.png", "p1.png"])
+  notes = Upload { name: "notes.txt", kind: "text/plain", bytes: "hello".bytes }
+  drop_files(tab, named(["p10.png"]) + [notes] + named(["p2.png", "p1.png"]))
   tab.click("Shorten to 3 pages")
   expect tab.value("Pages in the file") == "3"
   go_to(tab, "Color")
@@ -142,19 +128,11 @@ test "a scan with no number is the cover, on the screen and in the print file" {
   set_time_limit(120s)
   names: List<Text> = ["scan.png", "scan (2).png", "scan (3).png", "scan (4).png"]
   tab = open_new(4)
-  for i, name in names { tab.add_file(name, "image/png", scan(i + 1, 1100, 100)) }
-  tab.drop_files(css(".images"), [2, 0, 3, 1].map(i => names[i]))
-  expect tab.texts(css(".file-name")) == names
+  drop_files(tab, [2, 0, 3, 1].map(i => Upload { name: names[i], bytes: scan(i + 1, 1100, 100) }))
+  expect image_names(tab) == names
   tab.click(css(".basket"))
   save(tab)
   expect sides_of(last_file(tab)) == ["1 4", "3 2"]
-}
-
-// The names under the pages, once these have been dropped.
-fn placed(tab: BrowserTab, names: [Text]) -> List<Text> {
-  for name in names { add_image(tab, name) }
-  tab.drop_files(css(".images"), names)
-  tab.texts(css(".file-name"))
 }
 
 const sets_in_order: List<List<Text>> = [
@@ -171,7 +149,10 @@ test "names are ordered without their endings, however they're chosen" {
   tab = open_new(names.size)
   for cut in 0..names.size {
     chosen = names[cut..] + names[..cut]
-    expect placed(tab, chosen) == names and placed(tab, chosen.reversed()) == names
+    for order in [chosen, chosen.reversed()] {
+      drop_files(tab, named(order))
+      expect image_names(tab) == names
+    }
   }
 }
 
@@ -192,27 +173,26 @@ test "any names go in order, whatever their endings and the order that they're c
   for _ in 0..20 {
     var drawn = copy every_name
     rng.shuffle(edit drawn)
-    expect placed(tab, drawn[..12]) == every_name.filter(name => drawn[..12].has(name))
+    drop_files(tab, named(drawn[..12]))
+    expect image_names(tab) == every_name.filter(name => drawn[..12].has(name))
   }
 
   var all = copy every_name
   rng.shuffle(edit all)
-  expect placed(tab, all) == every_name
+  drop_files(tab, named(all))
+  expect image_names(tab) == every_name
 }
 
 test "a file that isn't an image changes nothing" {
   tab = open_new(8)
-  tab.add_file("zine.pdf", "application/pdf", "%PDF".bytes)
-  tab.drop_files(css(".images"), ["zine.pdf"])
+  drop_files(tab, [Upload { name: "zine.pdf", kind: "application/pdf", bytes: "%PDF".bytes }])
   expect tab.screen().contains("Choose from 1 to 120 images, one for each page")
   expect tab.value("Pages in the file") == "8"
 }
 
 test "an image is gray until its page is in color, and one that's damaged is named" {
   tab = open_new(2)
-  add_image(tab, "1.png")
-  tab.add_file("2.png", "image/png", "damaged".bytes)
-  tab.drop_files(css(".images"), ["1.png", "2.png"])
+  drop_files(tab, [Upload { name: "1.png" }, damaged("2.png")])
   go_to(tab, "Color")
   expect becomes_true(5s, () => tab.is_visible("Can't show 2.png"))
   expect tab.count(css(".tile .mono img")) == 1
@@ -222,11 +202,9 @@ test "an image is gray until its page is in color, and one that's damaged is nam
 
 test "a damaged image shows once it's been mended and dropped again" {
   tab = open_new(1)
-  tab.add_file("1.png", "image/png", "damaged".bytes)
-  tab.drop_files(css(".images"), ["1.png"])
+  drop_files(tab, [damaged("1.png")])
   expect becomes_true(5s, () => tab.is_visible("Can't show 1.png"))
-  add_image(tab, "1.png")
-  tab.drop_files(css(".images"), ["1.png"])
+  drop_files(tab, named(["1.png"]))
   expect becomes_true(5s, () => tab.is_visible(css(".tile img")))
   expect not tab.is_visible("Can't show 1.png")
 }
@@ -236,8 +214,7 @@ test "each page shows its latest image, whatever was dropped before" {
   tab = open_new(1)
   first_name = each("a.png", "b.png")
   for (name, is_sound) in [(first_name, each(true, false)), ("b.png", each(true, false))] {
-    if is_sound { add_image(tab, name) } else { tab.add_file(name, "image/png", "damaged".bytes) }
-    tab.drop_files(css(".images"), [name])
+    drop_files(tab, [if is_sound { Upload { name } } else { damaged(name) }])
     complaints: List<Text> = if is_sound { [] } else { ["Can't show {name}"] }
     expect becomes_true(5s, () => {
       tab.texts(css(".tile .title")) == complaints and tab.is_visible(css(".tile img")) == is_sound
@@ -247,9 +224,8 @@ test "each page shows its latest image, whatever was dropped before" {
 
 test "a file that's passed over is named, and each page says which image it has" {
   tab = open_new(3)
-  for name in ["p1.png", "p3.png"] { add_image(tab, name) }
-  tab.add_file("p2.tif", "image/tiff", "II*".bytes)
-  tab.drop_files(css(".images"), ["p1.png", "p2.tif", "p3.png"])
+  tiff = Upload { name: "p2.tif", kind: "image/tiff", bytes: "II*".bytes }
+  drop_files(tab, [Upload { name: "p1.png" }, tiff, Upload { name: "p3.png" }])
   tab.click("Keep 3 pages")
   expect tab.value("Pages in the file") == "3"
   expect tab.screen().contains("Left out 1 file that isn't PNG, JPEG, WebP or GIF: p2.tif.")
@@ -258,17 +234,15 @@ test "a file that's passed over is named, and each page says which image it has"
 
 test "every file that's dropped is named on a page, or else in the warning" {
   tab = open_new(8)
-  var usable: List<Text> = ["0.png"], others = List<Text>()
-  add_image(tab, "0.png")
+  var usable = named(["0.png"]), others = List<Upload>()
   for i, kind in ["image/heic", "image/jpeg", "application/pdf", "image/webp", "", "image/gif"] {
-    name = "page {i}"
-    tab.add_file(name, kind, codec.from_base64(red_pixel) else panic("it's base64"))
-    if i % 2 == 1 { usable.push(name) } else { others.push(name) }
+    file = Upload { name: "page {i}", kind }
+    if i % 2 == 1 { usable.push(file) } else { others.push(file) }
   }
 
-  tab.drop_files(css(".images"), others + usable)
+  drop_files(tab, others + usable)
   give(tab, each(Answer.shorten, Answer.keep, Answer.escape, Answer.back))
   go_to(tab, "Pages")
-  expect tab.texts(css(".tile .file-name")) == usable
-  expect tab.screen().contains("GIF: {others.join(", ")}.")
+  expect tab.texts(css(".tile .file-name")) == usable.map(file => file.name)
+  expect tab.screen().contains("GIF: {others.map(file => file.name).join(", ")}.")
 }
