@@ -1,8 +1,33 @@
 import test_tabs { css, open_tab }
 import ./editor { Step }
+import ./helpers/downloads { last_file, save }
+import ./helpers/scans { drop_files, numbered, scans }
 import ./helpers/visits { enter, go_to, meter, open_new, open_sample }
 
 with test_tabs
+
+// README.md gives this as its example.
+test "the sample goes from the first screen to its print file" {
+  set_time_limit(120s)
+  tab = open_sample()
+  expect tab.texts(css(".basket")) == ["Order ¥1,300"]
+  go_to(tab, "Pages")
+  drop_files(tab, numbered(scans(10, 1100, 100)))
+
+  go_to(tab, "Blanks")
+  expect tab.texts(css(".notice")) == ["Pages 5–6 are split by a page turn."]
+  tab.click(css(".offer", text: "Put a blank before page 5 Joins pages 5–6 Save ¥200"))
+
+  go_to(tab, "Review")
+  tab.click("To the order")
+  expect tab.texts(css(".notes dd"))[0] == "1-4, blank, 5-9, blank, 10"
+  expect tab.texts(css(".settings dd"))[1] == "1-3, 6"
+  expect tab.texts(css(".total strong, .purse li")) == ["¥1,100", "¥500 × 2", "¥100 × 1"]
+
+  save(tab)
+  expect tab.downloads().map(file => file.name) == ["Night Train Cats.pdf"]
+  expect last_file(tab).size == 6
+}
 
 test "an unknown address leads back to the order" {
   tab = open_tab("/nowhere")

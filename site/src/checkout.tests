@@ -1,5 +1,7 @@
 import test_tabs { css }
-import ./helpers/visits { go_to, open_new, order_sample, start_over }
+import ./helpers/downloads { save }
+import ./helpers/scans { drop_and_order, strips }
+import ./helpers/visits { enter, go_to, open_new, order_sample, start_over }
 
 with test_tabs
 
@@ -43,4 +45,16 @@ test "the notes say when nothing is in color, and when nothing is selected" {
   tab.click("Print page 1")
   tab.click(css(".basket"))
   expect tab.count(css(".notes")) == 0 and tab.is_visible("No pages are selected.")
+}
+
+test "a title loses the spaces round it, on the order and in the print file's name" {
+  (typed, title) = each(("  Moth Club ", "Moth Club"), ("   ", "Untitled"))
+  tab = open_new(1)
+  enter(tab, "Title", typed)
+  drop_and_order(tab, strips(1))
+  expect tab.texts(css(".document h2")) == [title]
+  save(tab)
+  expect tab.downloads().map(file => file.name) == ["{title}.pdf"]
+  tab.click("Remove {title}")
+  expect tab.screen().contains("Removed “{title}”. Undo brings it back.")
 }

@@ -1,8 +1,10 @@
 import random
 import test_tabs { BrowserTab, css }
+import ./helpers/downloads { is_saved, last_file, save }
 import ./helpers/examples {
   FileMarks, Marks, booklet, card, class_notes, handout, marked_booklet, mended_sample, skipping,
 }
+import ./helpers/scans { order_with, scans }
 import ./helpers/visits { enter, open_order, order_sample }
 import ./rules/document { Change }
 import ./rules/paper { Folding, Paper }
@@ -143,6 +145,16 @@ test "the color sides are in the fewest ranges, or are none" {
   expect with_print_file(booklet(4))[1] == "None"
 }
 
+test "all of a document's split pictures share one notice, and one button in Review" {
+  tab = open_order([booklet(8, [:pair(2), :pair(6), :set_blanks_before(3, 1)])])
+  expect page_lines(tab)[0] == "Page order: 1-2, blank, 3-8, 3 blanks"
+  expect tab.texts(css(".total strong")) == ["¥60"]
+  expect tab.texts(css(".notice p"))
+    == ["Pages 2–3 have a blank between them. Pages 6–7 are split by a page turn."]
+  tab.visit("/?document=1&step=review")
+  expect tab.is_visible("Mend 2 split pictures")
+}
+
 fn warning_of(extra: Str) -> Text {
   "The price is for the print file. Your own file keeps the blank side, and costs {extra} more."
 }
@@ -158,6 +170,18 @@ test "a skipped side's cost in your own file is named, on the screen and on pape
 
   enter(tab, "Copies of Untitled", "1")
   expect tab.texts(css(".document .notice")) == [warning_of("¥10")]
+}
+
+test "the extra, a split and the saved file each have a notice, in that order" {
+  flat = booklet(3, [:set_folding(:two_sided), :set_paper(:a4), :pair(1), :set_copies(30)])
+  tab = order_with(skipping(flat), scans(3, 1200, 100))
+  save(tab)
+  expect last_file(tab).size == 3 and tab.texts(css(".total strong")) == ["¥900"]
+  for is_printing in [false, true] {
+    tab.set_printing(is_printing)
+    expect tab.texts(css(".document .notice p"))
+      == [warning_of("¥300"), "Pages 1–2 are split by a page turn.", is_saved]
+  }
 }
 
 test "with the switch off, your own file costs no more" {

@@ -1,8 +1,10 @@
 import json
 import random
 import test_tabs { BrowserTab, css, open_tab }
+import ./helpers/examples { booklet }
 import ./helpers/visits {
-  choose, enter, go_to, open_new, open_sample, order_sample, sample_copies, saved_by, start_over,
+  choose, enter, go_to, open_new, open_order, open_sample, order_sample, sample_copies, saved_by,
+  start_over,
 }
 import ./rules/pages { Pages }
 
@@ -107,6 +109,14 @@ test "a tap that changes nothing isn't a step to undo" {
   for _ in 0..2 { choose(tab, "A3 paper") }
   tab.click("Undo")
   expect tab.texts(css(".basket")) == ["Order ¥1,300"]
+}
+
+test "Undo goes back 200 steps, and no further" {
+  set_time_limit(120s)
+  tab = open_order([booklet(4)], "/?document=1&step=pages")
+  for _ in 0..201 { tab.click("Print page 2") }
+  for _ in 0..200 { tab.click("Undo") }
+  expect tab.is_disabled("Undo") and tab.has_text(css(".lead"), "Printing 3 of 4: 1, 3-4.")
 }
 
 test "a document that's added after a removal or an Undo gets an id of its own" {

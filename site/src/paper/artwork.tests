@@ -42,6 +42,27 @@ test "Undo brings a document back with its images, and its file still saved" {
   expect image_names(tab) == List.filled_by(10, i => "p{i + 1}.png")
 }
 
+test "documents that were saved before there were stamps are still told apart" {
+  two_pages = `"pages":{"all":[{"number":1},{"number":2}]}`
+  text = `{"documents":[{"id":1,PAGES},{"id":2,PAGES}],"next_id":3}`.replace("PAGES", two_pages)
+  (first, second) = (".document:nth-child(1)", ".document:nth-child(2)")
+  tab = open_tab("/?document=1&step=pages")
+  tab.store(:local, "order", text)
+  tab.reload()
+  drop_and_order(tab, strips(2))
+  for card in [first, second] {
+    tab.click(css("{card} .saving button"))
+    wait(1s)
+  }
+
+  expect tab.has_text(css("dialog"), "no image that opens for pages 1-2.")
+  tab.click("Close")
+  expect status(tab) == is_saved and tab.has_text(css(first), is_saved)
+  expect tab.downloads().size == 1
+  tab.click(css("{second} .stepper button:last-child"))
+  expect tab.texts(css(".cost")) == ["¥20", "¥40"]
+}
+
 test "what's chosen for a document that has gone doesn't reach the one in its place" {
   tab = open_sample()
   go_to(tab, "Pages")

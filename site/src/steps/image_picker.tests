@@ -232,6 +232,27 @@ test "a file that's passed over is named, and each page says which image it has"
   expect tab.texts(css(".tile:not(:last-child) .file-name")) == ["p1.png", "p3.png"]
 }
 
+test "just five files that are passed over are named, and 121 images change nothing" {
+  set_time_limit(120s)
+  tab = open_new(1)
+  notes = ["a", "b", "c", "d", "e", "f", "g"].map(letter => Upload {
+    name: "{letter}.txt",
+    kind: "text/plain",
+    bytes: "hello".bytes,
+  })
+
+  drop_files(tab, named(["p1.png"]) + notes)
+  expect image_names(tab) == ["p1.png"]
+  expect tab.screen().contains(
+    "Left out 7 files that aren't PNG, JPEG, WebP or GIF: a.txt, b.txt, c.txt, d.txt, e.txt and others."
+  )
+
+  drop_files(tab, numbered(strips(121), prefix: "other "))
+  expect tab.screen()
+    .contains("Choose from 1 to 120 images, one for each page, as PNG, JPEG, WebP or GIF.")
+  expect tab.value("Pages in the file") == "1" and image_names(tab) == ["p1.png"]
+}
+
 test "every file that's dropped is named on a page, or else in the warning" {
   tab = open_new(8)
   var usable = named(["0.png"]), others = List<Upload>()

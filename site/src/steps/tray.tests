@@ -1,5 +1,5 @@
 import test_tabs { css, open_tab }
-import ../helpers/examples { card, class_notes, handout, skipping }
+import ../helpers/examples { booklet, card, class_notes, handout, skipping }
 import ../helpers/visits { choose, go_to, meter, open_new, open_sample, open_stored, skip_switch }
 
 with test_tabs
@@ -53,6 +53,22 @@ test "the sheets say how to put them together" {
   choose(tab, "Flat, two-sided")
   go_to(tab, "Sheets")
   expect tab.has_text(css(".lead"), "with sheet 1 on top, then staple the right edge.")
+}
+
+test "flat sheets are stapled at their spine, unless they're one-sided" {
+  tab = open_stored(booklet(3, [:set_folding(:two_sided), :set_spine(:left)]))
+  expect tab.has_text(css(".choice", showing: "B4 paper"), "257 × 364 mm")
+  go_to(tab, "Sheets")
+  expect tab.texts(css(".lead")) == [
+    "Each copy is 2 sheets of B4. Stack them in order with sheet 1 on top, then staple the left edge.",
+  ]
+
+  go_to(tab, "Paper")
+  choose(tab, "Flat, one-sided")
+  go_to(tab, "Sheets")
+  expect tab.texts(css(".lead")) == ["Each copy is 3 sheets of B4. They come out ready to use."]
+  go_to(tab, "Blanks")
+  expect tab.texts(css(".lead")) == ["One-sided sheets need no blanks."]
 }
 
 test "a skipped side is still drawn, and every price and count follows the switch" {
