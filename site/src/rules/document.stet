@@ -19,7 +19,7 @@ pub data Document {
   // Whether the blanks that fill up the last sheet go before the last page, and not after it.
   has_back_cover: Bool = false,
   copies: Copies = 1,
-  // Whether the print file leaves out the blank sides that it can. See `printed_sides`.
+  // Whether the print file leaves out the blank sides that it can. See skipping.stet.
   skips_blank_sides: Bool = false,
 }
 

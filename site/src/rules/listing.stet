@@ -6,7 +6,8 @@ import ./notation { as_followed, blank_pages, is_spaces, numbered_pages, pages_o
 import ./pages { Page, PageNumber }
 import ./paper { Paper }
 import ./price
-import ./sheets { Side, impose, printed_sides }
+import ./sheets { Side, impose }
+import ./skipping { printed_sides }
 
 // With its blanks, the new file can have more pages than a PageNumber allows.
 type Number = Int where it >= 1

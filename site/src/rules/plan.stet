@@ -6,7 +6,7 @@ import ./pages { Page, PageNumber }
 import ./paper { Paper }
 import ./pictures { Split, is_seen_whole, splits }
 import ./price { bill, side_yen }
-import ./sheets { printed_sides, sides_hold_the_book }
+import ./skipping { printed_sides, sides_hold_the_book }
 
 // A gray pixel is one number, so it has no way to hold a color.
 pub table Ink | channels: Int | color_space: Str {

@@ -26,9 +26,10 @@ test "a blank side is charged, but the back of a one-sided sheet isn't" {
 test "a skipped side costs nothing, and its sheet still counts" {
   expect bill(class_notes()) == Bill { sheets: 2, color_sides: 1, mono_sides: 3, yen: 2400 }
   expect bill(skipping(class_notes()))
-    == Bill { sheets: 2, color_sides: 1, mono_sides: 2, yen: 2100 }
+    == Bill { sheets: 2, color_sides: 1, mono_sides: 2, skipped_sides: 1, yen: 2100 }
   expect bill(card()) == Bill { sheets: 1, color_sides: 1, mono_sides: 1, yen: 600 }
-  expect bill(skipping(card())) == Bill { sheets: 1, color_sides: 1, mono_sides: 0, yen: 500 }
+  expect bill(skipping(card()))
+    == Bill { sheets: 1, color_sides: 1, mono_sides: 0, skipped_sides: 1, yen: 500 }
   expect bill(skipping(booklet(1, [:select_only([])])))
     == Bill { sheets: 0, color_sides: 0, mono_sides: 0, yen: 0 }
 }

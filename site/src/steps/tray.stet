@@ -3,12 +3,13 @@ import ../paper/face { Face }
 import ../rules/document { Change, Document }
 import ../rules/paper { Folding }
 import ../rules/price { is_color, side_yen }
-import ../rules/sheets { Side, impose, printed_sides }
+import ../rules/sheets { Side }
+import ../rules/skipping { printed_sheets }
 import ../words { assembly, yen }
 
 pub view TrayStep(document: Document, on.change: Change) {
-  live sheets = impose(document)
-  live printed = printed_sides(document)
+  live sheets = printed_sheets(document)
+  live has_printed_blank = @sheets.any(sheet => sheet.printed.any(side => side.is_blank()))
 
   <p class="lead">
     "Each copy is {@sheets.size.with_noun("sheet", "sheets")} of {document.paper.label}. {assembly(document)}"
@@ -24,7 +25,7 @@ pub view TrayStep(document: Document, on.change: Change) {
       <span>"Skip blank sides in the print file"</span>
     </label>
   }
-  if document.skips_blank_sides and @printed.any(side => side.is_blank()) {
+  if document.skips_blank_sides and @has_printed_blank {
     <p class="lead kept" role="status">
       "Only the back of the last sheet can be left out. Any other blank side stays in the file at {yen(document.paper.mono_yen)}, or the machine would put your pages in the wrong places, or miss a sheet."
     </p>
@@ -36,13 +37,15 @@ pub view TrayStep(document: Document, on.change: Change) {
           <h2>"Sheet {index + 1}"</h2>
           if document.folding == :booklet { <Nest index={index} count={@sheets.size}/> }
         </header>
-        sides = sheet.sides()
-        for i, side in sides key i {
+        for i, side in sheet.printed key i {
+          <SheetSide side={side} name={side_name(document.folding, i)} document={document}/>
+        }
+        if sheet.skipped_back is some(back) {
           <SheetSide
-            side={side}
-            name={side_name(document.folding, i)}
-            is_skipped={index * sides.size + i >= @printed.size}
+            side={back}
+            name={side_name(document.folding, 1)}
             document={document}
+            is_skipped
           />
         }
       </li>
@@ -57,7 +60,7 @@ table side_name(folding: Folding, index: Int) -> Str {
   _        | _ => "Back"
 }
 
-view SheetSide(side: Side, name: Str, is_skipped: Bool, document: Document) {
+view SheetSide(side: Side, name: Str, document: Document, is_skipped: Bool = false) {
   <figure class="side">
     <div class="paper" class.creased={side.slots.size == 2}>
       for i, slot in side.slots key i { <Face slot={slot} document={document}/> }
