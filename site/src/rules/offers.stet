@@ -145,6 +145,46 @@ pub fn shortlist(all: [Offer]) -> List<Offer> {
   chosen
 }
 
+// What a cheaper document does without.
+pub type Saving = sheet | color_side | skipped_side
+
+// It's none if the change saves no money. If it saves in several ways, this is the first of them.
+pub fn saving_of(document: Document, change: Change) -> Saving? {
+  spec changed = document.after(change)
+
+  // A change of blanks has no other way to save.
+  claim if keeps_contents(document, changed) {
+    (result is none) == (bill(changed).yen >= bill(document).yen)
+  }
+
+  (before, after) = (bill(document), bill(document.after(change)))
+  if after.yen >= before.yen { return none }
+  if after.sheets < before.sheets { return Saving.sheet }
+  if after.color_sides < before.color_sides { return Saving.color_side }
+  if after.skipped_sides > before.skipped_sides { return Saving.skipped_side }
+  proof if keeps_contents(document, changed) { nothing_else_saves(document, changed) }
+  none
+}
+
+proof fn nothing_else_saves(document: Document, changed: Document) {
+  spec before = bill(document)
+  spec after = bill(changed)
+
+  require bill(document) returns _ and bill(changed) returns _
+  require changed.paper == document.paper and changed.folding == document.folding
+  require changed.copies == document.copies and after.sheets >= before.sheets
+  require after.color_sides >= before.color_sides and after.skipped_sides <= before.skipped_sides
+
+  claim after.yen >= before.yen
+
+  spec per_sheet = if document.folding == :one_sided { 1 } else { 2 }
+  spec paper = document.paper
+  prove before.color_sides + before.mono_sides + before.skipped_sides == before.sheets * per_sheet
+  prove after.color_sides + after.mono_sides + after.skipped_sides == after.sheets * per_sheet
+  prove after.color_sides * paper.color_yen + after.mono_sides * paper.mono_yen
+    >= before.color_sides * paper.color_yen + before.mono_sides * paper.mono_yen
+}
+
 // Whether the change would put a blank on the front cover, where there's now a page.
 pub fn blanks_cover(document: Document, change: Change) -> Bool {
   spec before = as_read(impose(document), document.spine)

@@ -1,4 +1,4 @@
-import ../helpers/examples { booklet, sketch }
+import ../helpers/examples { booklet, sketch, skipping }
 import ./layout { lay_out }
 
 fn add_blank(page: PageNumber) -> Change { :set_blanks_before(page, 1) }
@@ -32,6 +32,15 @@ test "when one blank would only trade one split for another, several are offered
 test "a blank that brings two color pages onto one side is offered as a saving" {
   expect shortlisted(booklet(7, [:set_color(2, true), :set_color(6, true)]))
     == [(add_blank(3), -40)]
+}
+
+test "a saving is put down to paper first, then to color, and then to a skipped side" {
+  back_cover = Change.set_back_cover(true)
+  expect saving_of(booklet(2), back_cover) is none
+  expect saving_of(skipping(booklet(2)), back_cover) == :skipped_side
+  expect saving_of(skipping(booklet(2, [:set_all_color(true)])), back_cover) == :color_side
+  padded = booklet(4, [:set_color(1, true), :set_color(4, true), add_blank(2)])
+  expect saving_of(padded, :set_blanks_before(2, 0)) == :sheet
 }
 
 test "nothing is offered when nothing would help" {

@@ -1,16 +1,14 @@
 // Warns of split pictures, and offers the changes that would help.
 import icons { Icon }
 import ../rules/document { Change, Document }
-import ../rules/offers { Offer, blanks_cover, shortlist }
+import ../rules/offers { Offer, Saving, blanks_cover, saving_of, shortlist }
 import ../rules/pictures { Split }
-import ../rules/price { bill }
 import ../words { explain_split, picture_name, yen }
 
 // Any more would push the offers out of sight.
 const warnings_shown = 3
 
 pub const cover_warning = "The front cover will be blank"
-const skipping_reason = "Skips a blank side"
 
 pub view Advice(document: Document, found: [Split], helpful: [Offer], on.change: Change) {
   <aside class="advice">
@@ -84,19 +82,26 @@ fn describe(change: Change, document: Document) -> Text {
   }
 }
 
+// An offer that joins pictures names a saving only if that's a skipped side.
 fn benefit(offer: Offer, document: Document) -> Text {
-  (before, after) = (bill(document), bill(document.after(offer.change)))
-  saves_paper = after.sheets < before.sheets
-  only_skips = offer.extra_yen < 0 and not saves_paper and after.color_sides >= before.color_sides
-  joins: Text = match offer.joins[..] {
-    [] if only_skips => return skipping_reason
-    [] if saves_paper => return "Needs less paper"
-    [] => return "Needs fewer color sides"
-    [first] => "Joins {picture_name(first)}"
-    else => "Joins {offer.joins.size} pictures"
+  var reasons: List<Text> = match offer.joins[..] {
+    [] => []
+    [first] => ["Joins {picture_name(first)}"]
+    else => ["Joins {offer.joins.size} pictures"]
   }
 
-  if only_skips { "{joins} · {skipping_reason}" } else { joins }
+  if saving_of(document, offer.change) is some(saving)
+      and (offer.joins.is_empty() or saving == :skipped_side) {
+    reasons.push(describe_saving(saving))
+  }
+
+  reasons.join(" · ")
+}
+
+table describe_saving(saving: Saving) -> Str {
+  :sheet        => "Needs less paper"
+  :color_side   => "Needs fewer color sides"
+  :skipped_side => "Skips a blank side"
 }
 
 fn difference(extra: Int) -> Text {
