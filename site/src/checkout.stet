@@ -39,7 +39,7 @@ pub view Checkout() {
   <div class="checkout">
     <div class="documents">
       for document in order.documents { <DocumentCard document={document}/> }
-      <button class="large" on.click={editor.start_new()}>
+      <button class="large" on.click={editor.start()}>
         <Icon name={icons.plus}/>"Add a document"
       </button>
     </div>
@@ -78,7 +78,7 @@ view DocumentCard(document: Document) {
         if document.copies == 1 { "copy" } else { "copies" }
       </span>
       <div class="tools">
-        <button aria-label="Change {@title}" on.click={editor.open(document.id, :paper)}>
+        <button aria-label="Change {@title}" on.click={editor.open(document.identity(), :paper)}>
           "Change"
         </button>
         <button class="ghost icon" aria-label="Remove {@title}" on.click={remove()}>

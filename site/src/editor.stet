@@ -3,9 +3,8 @@ import icons { Icon }
 import router
 import widgets/tabs
 import ./order
-import ./rules/document { Change, Document }
+import ./rules/document { Change, Document, Identity }
 import ./rules/layout { lay_out }
-import ./rules/pages { Pages }
 import ./rules/pictures { splits }
 import ./rules/price { bill }
 import ./steps/blanks { BlanksStep }
@@ -27,12 +26,13 @@ pub table Step | label: Str | heading: Str {
   review       | "Review"   | "Read it through before you pay."
 }
 
-pub fn open(id: Int, step: Step) { router.push("/?document={id}&step={step.name}") }
+pub fn open(identity: Identity, step: Step) {
+  router.push("/?document={identity.id}&step={step.name}")
+}
 
-pub fn start(document: Document) { open(order.add(document), :paper) }
+pub fn start(setup: [Change] = []) { open(order.add(setup), :paper) }
 
-pub fn start_new() { start(Document { id: 0, pages: Pages(8) }) }
-
+// `id` comes from the address, which has no stamp.
 pub view Editor(id: Int, step: Step) {
   <title>"{step.label} · Konbini Print"</title>
   if order.documents.first_where(document => document.id == id) is some(document) {
@@ -42,7 +42,7 @@ pub view Editor(id: Int, step: Step) {
       aria-label="Steps"
       items={Step.all}
       selected={step}
-      on.select={open(id, value)}
+      on.select={open(document.identity(), value)}
     >
       view label(item) {
         <span class="step-number" aria-hidden="true">{Int(item) + 1}</span>
@@ -77,14 +77,14 @@ view StepBody(step: Step, document: Document, on.change: Change) {
     _ if document.pages.selected().is_empty() => {
       <div class="empty">
         <p>"No pages are selected, so there's nothing to print yet."</p>
-        <button on.click={open(document.id, :pages)}>"Choose pages"</button>
+        <button on.click={open(document.identity(), :pages)}>"Choose pages"</button>
       </div>
     }
     :color => <ColorStep document={document} on.change={on.change(value)}/>
     :pictures => <FacingStep document={document} on.change={on.change(value)}/>
     :blanks => <BlanksStep document={document} on.change={on.change(value)}/>
     :sheets => <TrayStep document={document} on.change={on.change(value)}/>
-    :review => <ReviewStep document={document} on.mend={open(document.id, :blanks)}/>
+    :review => <ReviewStep document={document} on.mend={open(document.identity(), :blanks)}/>
   }
 }
 
@@ -93,7 +93,7 @@ view Footer(step: Step, document: Document) {
   live next = Step.all.get(Int(step) + 1)
 
   fn go_to(target: Step?) {
-    if target is some(other) { open(document.id, other) } else { router.push("/") }
+    if target is some(other) { open(document.identity(), other) } else { router.push("/") }
   }
 
   <footer class="bottom">

@@ -49,7 +49,10 @@ pub view MachineNotes(document: Document) {
     <div class="notice bad">
       <Icon name={icons.triangle_alert}/>
       <p>{@found.map(explain_split).join(" ")}</p>
-      <button aria-label="Mend {document.title()}" on.click={editor.open(document.id, :blanks)}>
+      <button
+        aria-label="Mend {document.title()}"
+        on.click={editor.open(document.identity(), :blanks)}
+      >
         "Mend"
       </button>
     </div>

@@ -2,13 +2,13 @@ import random
 import test_tabs { BrowserTab, css }
 import ./helpers/downloads { is_saved, last_file, save }
 import ./helpers/examples {
-  FileMarks, Marks, booklet, card, class_notes, handout, marked_booklet, mended_sample, skipping,
+  FileMarks, Marks, booklet, card, class_notes, handout, marked_booklet, mended_sample, sample_zine,
+  skipping,
 }
 import ./helpers/scans { order_with, scans }
 import ./helpers/visits { enter, open_order, order_sample }
 import ./rules/document { Change }
 import ./rules/paper { Folding, Paper }
-import ./rules/sample { sample_zine }
 
 with test_tabs
 
@@ -141,7 +141,7 @@ test "flat sheets flip on the long edge, or not at all" {
 }
 
 test "the color sides are in the fewest ranges, or are none" {
-  expect with_print_file(sample_zine(1))[1] == "1-3, 5-6"
+  expect with_print_file(sample_zine())[1] == "1-3, 5-6"
   expect with_print_file(booklet(4))[1] == "None"
 }
 

@@ -5,7 +5,7 @@ import storage
 import extra/undo
 import widgets/toasts
 import ./rules/basket { Basket }
-import ./rules/document { Change, Document, Identity }
+import ./rules/document { Change, Identity }
 import ./rules/price { total_yen }
 
 // After another tab has changed the order, Undo would erase that tab's work.
@@ -21,11 +21,9 @@ pub live is_unreadable = @store.is_unreadable
 pub live can_undo = @history.can_undo()
 pub live can_redo = @history.can_redo()
 
-// Returns the id that the document was given.
-pub fn add(document: Document) -> Int {
-  stamped = Document { ..document, stamp: uuid() }
-  save(saved => saved.add(stamped))
-  @documents[@documents.size - 1].id
+pub fn add(setup: [Change]) -> Identity {
+  stamp = uuid()
+  save(saved => saved.add(stamp, setup))
 }
 
 pub fn change(identity: Identity, wanted: Change) {
@@ -53,18 +51,20 @@ pub fn go_forward() {
 
 // Makes a change as one step. A frozen tab doesn't hear of another's save, so here and in `restore`
 // what's saved may be newer than what's shown.
-fn save(make_change: pure fn(edit Basket), titled: Identity? = none) {
+fn save<T: Owned>(make_change: pure fn(edit Basket) -> T, titled: Identity? = none) -> T {
   shown = copy @store.value
-  before = @store.change(saved => {
+  (before, answer) = @store.change(saved => {
     found = copy saved
-    make_change(edit saved)
-    found
+    (found, make_change(edit saved))
   })
 
   if before != shown { forget_steps() }
-  if before == @store.value { return }
-  if titled is none or titled != @being_titled { @history.record(before) }
-  @being_titled = titled
+  if before != @store.value {
+    if titled is none or titled != @being_titled { @history.record(before) }
+    @being_titled = titled
+  }
+
+  answer
 }
 
 fn restore(version: Basket) {

@@ -6,7 +6,7 @@ import ./helpers/visits {
   choose, enter, go_to, open_new, open_order, open_sample, order_sample, sample_copies, saved_by,
   start_over,
 }
-import ./rules/pages { Pages }
+import ./rules/document { Document }
 
 with test_tabs
 
@@ -20,7 +20,7 @@ fn add_titled(tab: BrowserTab, title: Str) {
 // A tab that's frozen, or that has been left by a link, doesn't hear of another's save.
 fn add_elsewhere(tab: BrowserTab, is_heard: Bool) {
   var saved = saved_by(tab)
-  saved.add(Document { id: 0, name: "Elsewhere", pages: Pages(4) })
+  _ = saved.add("elsewhere", [:rename("Elsewhere"), :resize(4)])
   tab.store(:local, "order", json.encode(saved), is_heard: is_heard)
 }
 

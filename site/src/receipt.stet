@@ -15,8 +15,12 @@ pub view Receipt(documents: List<Document>) {
     data_table.column("sides", "Sides", sortable: false),
     data_table.column("yen", "Amount", sortable: false),
   ]
-  live table =
-    data_table.table(@lines, line => "{line.document_id} {line.kind}", @columns, is_paged: false)
+  live table = data_table.table(
+    @lines,
+    line => "{line.document.id} {line.document.stamp} {line.kind}",
+    @columns,
+    is_paged: false,
+  )
 
   <section class="receipt light" aria-label="Receipt">
     <h2>"Konbini Print"</h2>

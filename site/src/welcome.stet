@@ -2,9 +2,11 @@
 import icons { Icon }
 import ./editor
 import ./paper/book { Book }
-import ./rules/sample { sample_zine }
+import ./rules/document { Document, Identity }
+import ./rules/sample { sample_setup }
 
-const display_copy = sample_zine(0).after(:join_pictures)
+// An order's ids begin at 1, so this never shows the images of a document in it.
+const display_copy = Document(Identity { id: 0, stamp: "" }, sample_setup).after(:join_pictures)
 
 pub view Welcome() {
   var turned = 1
@@ -16,10 +18,10 @@ pub view Welcome() {
         "Describe your zine, and we'll arrange it on folded paper. You'll see each blank page, each picture that would be cut in two, and the price, while it's still free to change your mind."
       </p>
       <div class="row">
-        <button class="large primary" on.click={editor.start_new()}>
+        <button class="large primary" on.click={editor.start()}>
           "Start a document"<Icon name={icons.arrow_right}/>
         </button>
-        <button class="large" on.click={editor.start(sample_zine(0))}>
+        <button class="large" on.click={editor.start(sample_setup)}>
           <Icon name={icons.cat}/>"Try the sample"
         </button>
       </div>

@@ -1,8 +1,8 @@
 // Documents for tests to start from, and a short way to write a book.
-import ../rules/document { Change, Document }
+import ../rules/document { Change, Document, Identity }
 import ../rules/layout { Slot }
 import ../rules/pages { BlankCount, PageNumber, Pages }
-import ../rules/sample { sample_zine }
+import ../rules/sample { sample_setup }
 
 // A B4 booklet with its spine on the right, after these changes.
 pub fn booklet(page_count: PageNumber, changes: [Change] = []) -> Document {
@@ -12,8 +12,10 @@ pub fn booklet(page_count: PageNumber, changes: [Change] = []) -> Document {
   document
 }
 
+pub fn sample_zine() -> Document { Document(Identity { id: 1, stamp: "" }, sample_setup) }
+
 // The sample, with the blank that joins its whale.
-pub fn mended_sample() -> Document { sample_zine(1).after(:set_blanks_before(5, 1)) }
+pub fn mended_sample() -> Document { sample_zine().after(:set_blanks_before(5, 1)) }
 
 // Five pages on flat two-sided A4, with page 2 left out, and a blank before page 4, which is in
 // color.

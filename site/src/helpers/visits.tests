@@ -1,5 +1,5 @@
 // Opens the page with an order in it, and does what many tests do there.
-import json
+import json { Json }
 import test_tabs { BrowserTab, css, open_tab, role }
 import ../rules/basket { Basket }
 import ../rules/document { Document }
@@ -31,12 +31,19 @@ pub fn open_new(page_count: Int) -> BrowserTab {
 pub fn open_stored(document: Document) -> BrowserTab { open_order([document], "/?document=1") }
 
 pub fn open_order(documents: [Document], address: Str = "/") -> BrowserTab {
-  var saved = Basket()
-  for document in documents { saved.add(document) }
   tab = open_tab(address)
-  tab.store(:local, "order", json.encode(saved))
+  tab.store(:local, "order", as_saved(documents))
   tab.reload()
   tab
+}
+
+data SavedOrder { documents: List<Document>, next_id: Int }
+SavedOrder is Json
+
+// What the browser keeps for an order of these documents, which get the ids 1, 2 and so on.
+pub fn as_saved(documents: [Document]) -> Text {
+  numbered = List.filled_by(documents.size, i => Document { ..documents[i], id: i + 1 })
+  json.encode(SavedOrder { documents: numbered, next_id: numbered.size + 1 })
 }
 
 pub fn saved_by(tab: BrowserTab) -> Basket {

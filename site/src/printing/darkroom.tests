@@ -1,9 +1,8 @@
 import test_tabs { css, wait }
 import ../helpers/bitmaps { Color, png, row_of }
 import ../helpers/downloads { last_file, page_in, reach_of, save, sides_of }
-import ../helpers/examples { booklet, handout, mended_sample }
+import ../helpers/examples { booklet, handout, mended_sample, sample_zine }
 import ../helpers/scans { order_with, scans, turned_photo }
-import ../rules/sample { sample_zine }
 
 with test_tabs
 
@@ -43,7 +42,7 @@ test "with the spine on the left, each side's halves change places" {
 
 test "a split picture is saved, and its halves stay centered" {
   set_time_limit(120s)
-  tab = order_with(sample_zine(1), scans(10))
+  tab = order_with(sample_zine(), scans(10))
   save(tab)
   file = last_file(tab)
   expect sides_of(file) == ["1 10", "_ 2", "3 _", "9 4", "5 8", "7 6"]

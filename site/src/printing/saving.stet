@@ -40,7 +40,7 @@ action save(document: Document) {
 
   faults = await check_images(document, files, page_area(edition.plan))
   if not faults.missing.is_empty() {
-    await refuse(document.id, faults.missing)
+    await refuse(document.identity(), faults.missing)
     return
   }
 
@@ -48,7 +48,7 @@ action save(document: Document) {
 
   file = await make_file(edition.plan, files, "{document.title()}.pdf") catch failure {
     match failure {
-      :unreadable(page) => await refuse(document.id, [page])
+      :unreadable(page) => await refuse(document.identity(), [page])
       :out_of_memory => toasts.show(
         "This device ran out of room for the print file, so nothing was saved.",
         kind: :error,
@@ -92,14 +92,14 @@ fn is_blur_accepted(blurry: [PageNumber]) -> Bool {
   )
 }
 
-fn refuse(document_id: Int, missing: [PageNumber]) {
+fn refuse(identity: Identity, missing: [PageNumber]) {
   if await dialog.confirm(
     "The print file wasn't saved",
     detail: "There's no image that opens for {named(missing)}. Choose your images, or leave out what you don't need.",
     accept: "Go to Pages",
     decline: "Close",
   ) {
-    editor.open(document_id, :pages)
+    editor.open(identity, :pages)
   }
 }
 

@@ -2,13 +2,12 @@ import json
 import test_tabs { BrowserTab, css, open_tab, wait }
 import ../helpers/bitmaps { Color, png }
 import ../helpers/downloads { has_changed, is_saved, last_file, save, sides_of, status }
-import ../helpers/examples { booklet, card, class_notes, mended_sample, skipping }
+import ../helpers/examples { booklet, card, class_notes, mended_sample, sample_zine, skipping }
 import ../helpers/scans { drop_and_order, order_with, scan, scans, turned_photo }
 import ../helpers/visits {
   choose, enter, go_to, open_order, order_sample, sample_copies, saved_by, skip_switch,
 }
 import ../rules/document { Change }
-import ../rules/sample { sample_zine }
 
 with test_tabs
 
@@ -24,7 +23,7 @@ test "pages whose images are missing or won't open are named together, and can b
   set_time_limit(120s)
   var images = scans(7)
   images[2] = "These are my notes.".bytes.list()
-  tab = order_with(sample_zine(1), images)
+  tab = order_with(sample_zine(), images)
   save(tab)
   expect tab.has_text(css("dialog"), "for pages 3, 8-10.") and tab.downloads() == []
   tab.click("Go to Pages")

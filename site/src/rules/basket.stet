@@ -15,12 +15,16 @@ pub Basket is Json
 
 pub fn Basket.new() -> Basket { Basket {} }
 
-pub fn Basket.add(edit self, document: Document) {
-  claim @documents == old @documents + [Document { ..document, id: old @next_id }]
+// Starts a document, and returns the identity that it was given.
+pub fn Basket.add(edit self, stamp: Str, setup: [Change]) -> Identity {
+  claim result.id == old @next_id and result.stamp == stamp
+  claim @documents == old @documents + [Document(result, setup)]
   claim @next_id == old @next_id + 1
 
-  @documents.push(Document { ..document, id: @next_id })
+  identity = Identity { id: @next_id, stamp }
+  @documents.push(Document(identity, setup))
   @next_id += 1
+  identity
 }
 
 // The document may have gone, if another tab removed it.
@@ -57,8 +61,8 @@ pub fn Basket.clear(edit self) {
   @documents.clear()
 }
 
-// Brings back another version's documents, unless the basket has changed since it was `shown`. No
-// id is handed out again, since Redo can bring its document back.
+// Brings back another version's documents, unless the basket has changed since it was `shown`.
+// `next_id` doesn't go back with them, since Redo can bring back the documents that had those ids.
 pub fn Basket.restore(edit self, version: Basket, shown: Basket) -> Bool {
   claim result == (old self == shown)
   claim if result { @documents == version.documents } else { self == old self }

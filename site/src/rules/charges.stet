@@ -1,10 +1,10 @@
 // The lines of an order's receipt.
 import fields
-import ./document { Document }
+import ./document { Document, Identity }
 import ./price { bill, total_yen }
 
 // `sides` counts the sides of all the copies.
-pub data Charge { document_id: Int, title: Text, kind: Text, sides: Int, rate: Int, yen: Int }
+pub data Charge { document: Identity, title: Text, kind: Text, sides: Int, rate: Int, yen: Int }
 pub Charge is fields.Fields
 
 pub fn charges(documents: [Document]) -> List<Charge> {
@@ -38,7 +38,7 @@ spec fn is_true_of(charge: Charge, document: Document) -> Bool {
   color = ("{paper.label} color", cost.color_sides * document.copies, paper.color_yen)
   mono = ("{paper.label} B&W", cost.mono_sides * document.copies, paper.mono_yen)
   line = (charge.kind, charge.sides, charge.rate)
-  charge.document_id == document.id
+  charge.document == document.identity()
     and charge.title == document.title()
     and (line == color or line == mono)
 }
@@ -46,7 +46,7 @@ spec fn is_true_of(charge: Charge, document: Document) -> Bool {
 fn charge(document: Document, ink: Str, sides_per_copy: Int, rate: Int) -> Charge {
   sides = sides_per_copy * document.copies
   Charge {
-    document_id: document.id,
+    document: document.identity(),
     title: document.title(),
     kind: "{document.paper.label} {ink}",
     sides,

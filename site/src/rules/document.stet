@@ -7,9 +7,16 @@ pub const max_copies = 99
 
 pub type Copies = Int where 1 <= it <= max_copies
 
+// Names one document, wherever a tab keeps or asks anything about it. Only an address goes by the
+// id alone, and opens whichever document has that id now.
+//
+// A basket never gives out an id twice. But clearing the site's data leaves a new basket, whose ids
+// begin again at 1, so each document also gets a random stamp. That's empty in one that was saved
+// before there were stamps.
+pub data Identity { id: Int, stamp: Text }
+
 pub data Document {
   key id: Int,
-  // It's drawn at random when the document is started, and is empty in an older one.
   stamp: Text = "",
   name: Text = "",
   pages: Pages,
@@ -23,9 +30,15 @@ pub data Document {
   skips_blank_sides: Bool = false,
 }
 
-// Ids start again at 1 once the site's data is cleared. So whatever a tab keeps or asks about a
-// document goes by this, and not by its id alone.
-pub data Identity { id: Int, stamp: Text }
+// A booklet of eight pages, after the changes in `setup`.
+pub fn Document.new(identity: Identity, setup: [Change]) -> Document {
+  claim result.id == identity.id and result.stamp == identity.stamp
+
+  var document = Document { id: identity.id, stamp: identity.stamp, pages: Pages(8) }
+  for change in setup { document.apply(change) }
+
+  document
+}
 
 pub fn Document.identity(self) -> Identity { Identity { id: @id, stamp: @stamp } }
 

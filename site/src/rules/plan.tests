@@ -1,9 +1,9 @@
 import ../helpers/examples {
-  FileMarks, booklet, card, class_notes, handout, marked_booklet, mended_sample, skipping,
+  FileMarks, booklet, card, class_notes, handout, marked_booklet, mended_sample, sample_zine,
+  skipping,
 }
 import ./document { Change }
 import ./paper { Folding }
-import ./sample { sample_zine }
 
 // Writes each side as its pages from left to right, with "_" for white, as in "1 10" or "_ 2".
 fn sides_of(document: Document) -> List<Text> {
@@ -22,7 +22,7 @@ test "a booklet has both sides of each sheet, with either spine" {
   expect sides_of(mended_sample()) == ["1 10", "_ 2", "3 9", "8 4", "_ 7", "6 5"]
   expect sides_of(mended_sample().after(:set_spine(:left)))
     == ["10 1", "2 _", "9 3", "4 8", "7 _", "5 6"]
-  expect sides_of(sample_zine(1)) == ["1 10", "_ 2", "3 _", "9 4", "5 8", "7 6"]
+  expect sides_of(sample_zine()) == ["1 10", "_ 2", "3 _", "9 4", "5 8", "7 6"]
   expect sides_of(booklet(1)) == ["1 _", "_ _"]
   expect sides_of(booklet(1, [:select_only([])])) == []
 }
@@ -83,7 +83,7 @@ test "a page is gray unless it's marked, even beside a color page" {
 
 test "just the halves that face each other in a booklet touch the fold" {
   expect at_fold(mended_sample()) == [2, 3, 5, 6]
-  expect at_fold(sample_zine(1)) == [2, 3]
+  expect at_fold(sample_zine()) == [2, 3]
   expect at_fold(mended_sample().after(:set_selected(6, false))) == [2, 3]
   expect at_fold(mended_sample().after(:set_folding(:two_sided))) == []
 }
@@ -96,8 +96,8 @@ test "a change that the file wouldn't show leaves its plan as it was" {
   expect unseen.filter(change => plan_of(handout().after(change)) != plan_of(handout())) == []
 
   // A blank in place of a filler is as white, and a split picture's halves don't move.
-  expect plan_of(sample_zine(1).after(:set_blanks_before(10, 1))) == plan_of(sample_zine(1))
-  expect plan_of(sample_zine(1).after(:unpair(5))) == plan_of(sample_zine(1))
+  expect plan_of(sample_zine().after(:set_blanks_before(10, 1))) == plan_of(sample_zine())
+  expect plan_of(sample_zine().after(:unpair(5))) == plan_of(sample_zine())
 }
 
 test "a change that the file would show changes its plan" {

@@ -1,20 +1,10 @@
-// A small zine to try the page on.
-import ./document { Change, Document }
-import ./pages { Pages }
+// A small zine to try the page on, as the changes that make it from a new document.
+import ./document { Change }
 
 // Its second picture is split, as often happens in a first draft.
-pub fn sample_zine(id: Int) -> Document {
-  var zine = Document {
-    id,
-    name: "Night Train Cats",
-    pages: Pages(10),
-    has_back_cover: true,
-    copies: 5,
-  }
-
-  changes: List<Change> = [:pair(2), :pair(5)]
-  for change in changes { zine.apply(change) }
-  for number in [1, 2, 3, 5, 6, 10] { zine.apply(:set_color(number, true)) }
-
-  zine
-}
+pub const sample_setup: List<Change> = [
+  :rename("Night Train Cats"), :resize(10), :set_back_cover(true), :set_copies(5),
+  :pair(2), :pair(5),
+  :set_color(1, true), :set_color(2, true), :set_color(3, true),
+  :set_color(5, true), :set_color(6, true), :set_color(10, true),
+]

@@ -1,11 +1,9 @@
-import json
 import random
 import test_tabs { BrowserTab, becomes_true, css, open_tab }
 import ../helpers/downloads { last_file, save, sides_of }
 import ../helpers/examples { booklet }
 import ../helpers/scans { Upload, drop_files, image_names, named, numbered, scan, strips }
-import ../helpers/visits { go_to, open_new, open_sample, open_stored, saved_by }
-import ../rules/basket { Basket }
+import ../helpers/visits { as_saved, go_to, open_new, open_sample, open_stored, saved_by }
 
 with test_tabs
 
@@ -92,9 +90,7 @@ test "images take no page or mark from the saved file, unless the customer agree
 
   tab = open_stored(zine.after(:resize(shown_count)))
   go_to(tab, "Pages")
-  var saved = Basket()
-  saved.add(zine)
-  tab.store(:local, "order", json.encode(saved), is_heard: false)
+  tab.store(:local, "order", as_saved([zine]), is_heard: false)
 
   drop_files(tab, numbered(strips(image_count)))
   expect saved_by(tab).documents[0].pages.all.first_items(4) == zine.pages.all
