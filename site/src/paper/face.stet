@@ -1,8 +1,8 @@
 // One page of the finished book, as it will be printed.
+import ../images/my_images
 import ../rules/document { Document }
 import ../rules/layout { Slot }
 import ../rules/pages { Page }
-import ./artwork
 import ./drawings { ComicPage, Cover, Panorama }
 
 pub fn slot_name(slot: Slot) -> Text {
@@ -19,7 +19,7 @@ pub view Face(slot: Slot, document: Document) {
 
 pub view PageFace(page: Page, document: Document) {
   <span class="face" class.mono={not page.is_color}>
-    if artwork.image_of(document.identity(), page.number) is some(image) {
+    if my_images.image_of(document.identity(), page.number) is some(image) {
       <OwnImage image={image} key={image.id}/>
     } else if page.half is some(half) {
       is_left = (half == :first) == (document.spine == :left)
@@ -40,7 +40,7 @@ pub view PageFace(page: Page, document: Document) {
 }
 
 // Without its name, a page whose image hasn't opened would look like a blank.
-view OwnImage(image: artwork.Image) {
+view OwnImage(image: my_images.Image) {
   var has_failed = false
 
   match image.preview {

@@ -1,13 +1,11 @@
 // Has the browser open the customer's images, and makes a print file of them.
 import browser
 import worker
+import ../images/device { most_canvas_pixels }
 import ../rules/pages { PageNumber }
 import ../rules/placing { Area, PixelCount, Pixels, frame_of, page_area, pixels_kept, side_area }
 import ../rules/plan { Imprint, Ink, Plan }
 import ./pdf
-
-// A large image is drawn a band at a time, since a phone allows only so large a canvas.
-const band_pixels = 2_000_000
 
 pub type Failure = unreadable(page: PageNumber) | out_of_memory
 
@@ -59,9 +57,10 @@ fn develop(file: File, imprint: Imprint, page: Area, column: Int) -> Print {
   Print { image: pdf.Image { frame, pixels, ink: imprint.ink, size }, rows }
 }
 
+// A large image is drawn a band at a time, since it won't fit on one canvas.
 fn deflated_rows(bitmap: ImageBitmap, pixels: Pixels, ink: Ink) -> Blob {
   Pixels { width, height } = pixels
-  band_height = min(height, band_pixels.ceil_div(width))
+  band_height = min(height, most_canvas_pixels.ceil_div(width))
   pen = OffscreenCanvas(width, band_height).get_context("2d", will_read_frequently: true)
     else fail Failure.out_of_memory
   pen.fill_style = "white"

@@ -3,7 +3,7 @@ import icons { Icon }
 import widgets/dialog
 import widgets/toasts
 import ../editor
-import ../paper/artwork
+import ../images/my_images
 import ../rules/document { Document, Identity }
 import ../rules/listing
 import ../rules/pages { PageNumber }
@@ -27,7 +27,7 @@ var progress: Progress? = none
 
 fn edition_of(document: Document) -> Edition {
   image_ids =
-    document.pages.selected().map(page => artwork.image_of(document.identity(), page.number)?.id)
+    document.pages.selected().map(page => my_images.image_of(document.identity(), page.number)?.id)
   Edition { plan: plan_of(document), image_ids }
 }
 
@@ -36,7 +36,7 @@ action save(document: Document) {
 
   // The order and its images may change during any wait, so nothing below looks at them again.
   edition = edition_of(document)
-  files = artwork.images_of(document.identity()).map(image => image.file)
+  files = my_images.images_of(document.identity()).map(image => image.file)
 
   faults = await check_images(document, files, page_area(edition.plan))
   if not faults.missing.is_empty() {

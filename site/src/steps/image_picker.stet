@@ -3,8 +3,9 @@ import icons { Icon }
 import uploads
 import widgets/dialog
 import widgets/toasts
+import ../images/my_images
+import ../images/sorting
 import ../order
-import ../paper/artwork
 import ../rules/document { Identity }
 import ../rules/pages { PageNumber, max_pages }
 
@@ -47,7 +48,7 @@ pub view ImagePicker(owner: Identity) {
   action use(files: List<File>) {
     skip if running
 
-    images = artwork.in_page_order(files)
+    images = sorting.by_name(files.filter(my_images.is_image))
     count = PageNumber.of(images.size) else {
       toasts.show(
         "Choose from 1 to {max_pages} images, one for each page, as PNG, JPEG, WebP or GIF.",
@@ -57,21 +58,21 @@ pub view ImagePicker(owner: Identity) {
     }
 
     await fit_file(owner, count)
-    artwork.show(owner, images)
+    my_images.choose(owner, images)
     toasts.show(
       "Showing {count.with_noun("image", "images")} in the order of their names. They stay on this device, until you reload."
     )
 
-    warn_of(files.filter(file => not artwork.is_image(file)).map(file => Files.name(file)))
+    warn_of(files.filter(file => not my_images.is_image(file)).map(file => Files.name(file)))
   }
 
   <uploads.DropZone class="images" on.files={use(value)}>
-    if artwork.image_of(owner, 1) is none {
-      <uploads.FileButton accept={artwork.content_types.join(",")} on.files={use(value)}>
+    if my_images.image_of(owner, 1) is none {
+      <uploads.FileButton accept={my_images.content_types.join(",")} on.files={use(value)}>
         <Icon name={icons.images}/>"Use my images"
       </uploads.FileButton>
     } else {
-      <button on.click={artwork.show(owner, [])}>
+      <button on.click={my_images.remove(owner)}>
         <Icon name={icons.image_off}/>"Remove my images"
       </button>
     }

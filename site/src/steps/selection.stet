@@ -1,6 +1,6 @@
 // The step that says how long the file is, and which of its pages to print.
 import icons { Icon }
-import ../paper/artwork
+import ../images/my_images
 import ../paper/face { PageFace }
 import ../rules/document { Change, Document }
 import ../rules/listing
@@ -65,7 +65,7 @@ pub view PagesStep(document: Document, on.change: Change) {
         on.click={on.change(:set_selected(page.number, not page.is_selected))}
       >
         <PageFace page={page} document={document}/>
-        if artwork.image_of(document.identity(), page.number) is some(image) {
+        if my_images.image_of(document.identity(), page.number) is some(image) {
           <span class="file-name">{image.name}</span>
         }
         if page.is_selected { <span class="tick"><Icon name={icons.check}/></span> }

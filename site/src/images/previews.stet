@@ -2,11 +2,9 @@
 // just the picture that `create_image_bitmap` gives.
 import browser
 import ../rules/stillness { is_surely_still }
+import ./device { most_canvas_pixels }
 
 const head_size = 65_536
-
-// That's enough for a screen, and a phone allows only so large a canvas.
-const most_pixels = 2_000_000.0
 
 pub type Preview = coming | still(File) | unreadable
 
@@ -17,7 +15,9 @@ pub fn preview_of(file: File) -> Preview {
   bitmap = await window.create_image_bitmap(file) catch _ { return :unreadable }
   on_exit(() => bitmap.close())
   (width, height) = (F64(bitmap.width), F64(bitmap.height))
-  scale = min(1.0, (most_pixels / (width * height)).sqrt())
+
+  // One canvas has pixels enough for a screen.
+  scale = min(1.0, (F64(most_canvas_pixels) / (width * height)).sqrt())
   canvas = OffscreenCanvas((width * scale).ceil(), (height * scale).ceil())
   pen = canvas.get_context("2d", will_read_frequently: true) else return :unreadable
   pen.image_smoothing_quality = :high

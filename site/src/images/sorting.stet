@@ -1,16 +1,27 @@
-// What the names of the customer's images say about their order.
+// Puts the customer's images in the order of their names, which is the order of their pages.
+import locale
 
 // `stem` is a name without its ending, and `place` is where its file is among those chosen.
-pub data Name { stem: Text, ending: Text, place: Int }
+data Name { stem: Text, ending: Text, place: Int }
 
-pub fn name_of(file_name: Str, place: Int) -> Name {
+// The browser's sort has "p2" before "p10". It leaves names that tie as they were, so sorting by
+// ending and then by stem lets an ending such as ".png" settle a tie between stems, and no more.
+// Names that tie in both stay in the order chosen.
+pub fn by_name(files: [File]) -> List<File> {
+  var names = List.filled_by(files.size, place => name_of(Files.name(files[place]), place))
+  locale.sort_by(edit names, name => name.ending)
+  locale.sort_by(edit names, name => name.stem)
+  beginnings_first(names).map(name => files[name.place])
+}
+
+fn name_of(file_name: Str, place: Int) -> Name {
   (stem, ending) = file_name.cut_last('.')
   Name { stem, ending: ending else "", place }
 }
 
 // Moves each name ahead of any longer one that starts with it. A browser's sort nearly does that by
 // itself, but it has "p0" tie with "p00", for one.
-pub fn beginnings_first(sorted: [Name]) -> List<Name> {
+fn beginnings_first(sorted: [Name]) -> List<Name> {
   claim is_permutation(result, sorted)
   claim is_settled(result)
   claim if is_settled(sorted) { result == sorted }

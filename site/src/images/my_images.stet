@@ -1,8 +1,6 @@
 // The customer's own images of their pages. They last until a reload.
-import locale
 import page { uuid }
 import ../rules/document { Identity }
-import ../rules/naming { beginnings_first, name_of }
 import ./previews { Preview, preview_of }
 
 pub const content_types: List<Text> = ["image/png", "image/jpeg", "image/webp", "image/gif"]
@@ -23,20 +21,13 @@ pub fn image_of(owner: Identity, page: Int) -> Image? {
 
 pub fn is_image(file: File) -> Bool { content_types.has(Files.content_type(file)) }
 
-// Returns the images among these files in the order of their names, where "p2" is before "p10". An
-// ending such as ".png" only settles a tie.
-pub fn in_page_order(files: [File]) -> List<Image> {
-  chosen = files.filter(is_image).map(file => Image { id: uuid(), name: Files.name(file), file })
-  var names = List.filled_by(chosen.size, place => name_of(chosen[place].name, place))
-  locale.sort_by(edit names, name => name.ending)
-  locale.sort_by(edit names, name => name.stem)
-  beginnings_first(names).map(name => chosen[name.place])
-}
-
-pub fn show(owner: Identity, pages: List<Image>) {
-  @images[owner] = pages
+// Gives a document these images in place of any that it had. The first goes on page 1.
+pub fn choose(owner: Identity, files: [File]) {
+  @images[owner] = files.map(file => Image { id: uuid(), name: Files.name(file), file })
   make_previews(owner)
 }
+
+pub fn remove(owner: Identity) { _ = @images.swap_remove(owner) }
 
 // They're made one at a time, since a large image takes tens of megabytes while it's open.
 action make_previews(owner: Identity) {
@@ -45,7 +36,7 @@ action make_previews(owner: Identity) {
   for i, image in images_of(owner) {
     preview = await preview_of(image.file)
 
-    // Other images may have been chosen meanwhile.
+    // Other images may have been chosen meanwhile, or these removed.
     if image_of(owner, i + 1)?.id != image.id { return }
     @images[owner][i].preview = preview
   }
