@@ -6,8 +6,8 @@ import widgets/toasts
 import ./checkout { Checkout }
 import ./editor { Editor, Step }
 import ./order
+import ./printing/controls { SavingDialog }
 import ./printing/darkroom
-import ./printing/saving { SavingDialog }
 import ./welcome { Welcome }
 import ./words { yen }
 

@@ -6,7 +6,7 @@ import ./editor
 import ./machine_notes { MachineNotes }
 import ./order
 import ./paper/face { Face }
-import ./printing/saving { SaveButton }
+import ./printing/controls { SaveButton }
 import ./receipt { Receipt }
 import ./rules/document { Document, max_copies }
 import ./rules/layout { lay_out }
