@@ -5,6 +5,7 @@ import widgets/dialog
 import widgets/toasts
 import ./checkout { Checkout }
 import ./editor { Editor, Step }
+import ./notice { Warning }
 import ./order
 import ./printing/controls { SavingDialog }
 import ./printing/darkroom
@@ -44,10 +45,11 @@ view Kiosk(children: view()) {
       }
     </header>
     if order.is_unreadable {
-      <div class="notice bad unreadable" role="alert">
-        <Icon name={icons.triangle_alert}/>
-        <p>"Your saved order couldn't be read, so this is a new one."</p>
-      </div>
+      <Warning
+        class="unreadable"
+        role="alert"
+        text="Your saved order couldn't be read, so this is a new one."
+      />
     }
     children()
     <toasts.ToastList/>

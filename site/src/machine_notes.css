@@ -19,8 +19,9 @@ dd {
   font-weight: 600;
 }
 
-.notice { grid-template-columns: auto 1fr auto }
-.notice button { grid-column: auto }
+/* There's room here for a warning's button to go beside its words. */
+.problem { grid-template-columns: auto 1fr auto }
+.problem button { grid-column: auto }
 
 @media print {
   button { display: none }

@@ -1,5 +1,6 @@
 // Phrases that several screens use.
-import ./rules/document { Document }
+import ./rules/document { Change, Document }
+import ./rules/offers { blanks_cover }
 import ./rules/pictures { Split }
 
 pub fn yen(amount: Int) -> Text { "¥{amount.with_commas()}" }
@@ -24,7 +25,7 @@ pub fn machine_settings(document: Document) -> Text {
   "{document.paper.label}, {sides}, actual size, booklet mode off"
 }
 
-pub fn picture_name(first: Int) -> Text { "pages {first}–{first + 1}" }
+pub fn picture_name(first: Int) -> Text { "{first}–{first + 1}" }
 
 pub fn explain_split(split: Split) -> Text {
   problem = match split.cause {
@@ -34,7 +35,12 @@ pub fn explain_split(split: Split) -> Text {
     :one_sided => "can't face each other on one-sided sheets"
   }
 
-  "Pages {split.first}–{split.first + 1} {problem}."
+  "Pages {picture_name(split.first)} {problem}."
+}
+
+// For the button that makes this change.
+pub fn cover_warning(document: Document, change: Change) -> Text? {
+  if blanks_cover(document, change) { "The front cover will be blank" } else { none }
 }
 
 pub fn assembly(document: Document) -> Text {

@@ -1,6 +1,7 @@
 // The button that saves a print file, and the dialog that's open while it's being made.
 import icons { Icon }
 import widgets/dialog
+import ../notice { AllClear, Warning }
 import ../rules/document { Document }
 import ./editions
 import ./saving
@@ -13,10 +14,8 @@ pub view SaveButton(document: Document) {
     <div role="status">
       match editions.status_of(document) {
         :never_saved => {}
-        :saved => <div class="notice good"><Icon name={icons.check}/><p>"Print file saved"</p></div>
-        :changed => <div class="notice bad">
-          <Icon name={icons.triangle_alert}/><p>"Changed since you saved the print file"</p>
-        </div>
+        :saved => <AllClear icon={icons.check} text="Print file saved"/>
+        :changed => <Warning text="Changed since you saved the print file"/>
       }
     </div>
   </div>
@@ -24,7 +23,11 @@ pub view SaveButton(document: Document) {
 
 pub view SavingDialog() {
   if saving.progress is some(progress) {
-    <dialog.AlertDialog class="working" aria-label="Saving the print file" on.close={saving.save.stop()}>
+    <dialog.AlertDialog
+      class="working"
+      aria-label="Saving the print file"
+      on.close={saving.save.stop()}
+    >
       <h2>"Saving the print file"</h2>
       match progress {
         :checking(page) => <label>"Checking page {page}" <progress></progress></label>

@@ -1,22 +1,19 @@
 // Warns of split pictures, and offers the changes that would help.
-import icons { Icon }
+import icons
+import ../notice { AllClear, Warning }
 import ../rules/document { Change, Document }
-import ../rules/offers { Offer, Saving, blanks_cover, saving_of, shortlist }
+import ../rules/offers { Offer, Saving, saving_of, shortlist }
 import ../rules/pictures { Split }
-import ../words { explain_split, picture_name, yen }
+import ../words { cover_warning, explain_split, picture_name, yen }
 
 // Any more would push the offers out of sight.
 const warnings_shown = 3
-
-pub const cover_warning = "The front cover will be blank"
 
 pub view Advice(document: Document, found: [Split], helpful: [Offer], on.change: Change) {
   <aside class="advice">
     <div class="warnings" role="status">
       for split in found.first_items(warnings_shown) {
-        <div class="notice bad">
-          <Icon name={icons.triangle_alert}/>
-          <p>{explain_split(split)}</p>
+        <Warning text={explain_split(split)}>
           if split.cause is :left_out(number) {
             bring_back = Change.set_selected(number, true)
             <button on.click={on.change(bring_back)}>
@@ -26,15 +23,13 @@ pub view Advice(document: Document, found: [Split], helpful: [Offer], on.change:
               </span>
             </button>
           }
-        </div>
+        </Warning>
       }
       if found.size > warnings_shown {
         <p class="muted">"And {found.size - warnings_shown} more, marked on the pages."</p>
       }
       if found.is_empty() {
-        <div class="notice good">
-          <Icon name={icons.circle_check}/><p>"No pictures are split."</p>
-        </div>
+        <AllClear icon={icons.circle_check} text="No pictures are split."/>
       }
     </div>
     for i, offer in shortlist(helpful) key i {
@@ -65,8 +60,8 @@ pub view Advice(document: Document, found: [Split], helpful: [Offer], on.change:
 }
 
 view CoverWarning(document: Document, change: Change) {
-  if blanks_cover(document, change) {
-    " "<span class="cover-warning danger">{cover_warning}</span>
+  if cover_warning(document, change) is some(warning) {
+    " "<span class="cover-warning danger">{warning}</span>
   }
 }
 
@@ -86,7 +81,7 @@ fn describe(change: Change, document: Document) -> Text {
 fn benefit(offer: Offer, document: Document) -> Text {
   var reasons: List<Text> = match offer.joins[..] {
     [] => []
-    [first] => ["Joins {picture_name(first)}"]
+    [first] => ["Joins pages {picture_name(first)}"]
     else => ["Joins {offer.joins.size} pictures"]
   }
 

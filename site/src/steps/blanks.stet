@@ -4,10 +4,11 @@ import ../paper/face { Face }
 import ../rules/document { Change, Document }
 import ../rules/layout { Slot, lay_out }
 import ../rules/leaves { in_view, leaves }
-import ../rules/offers { Offer, blanks_cover, offers }
+import ../rules/offers { Offer, offers }
 import ../rules/pages { Page, max_blanks }
 import ../rules/pictures { Split, splits }
-import ./advice { Advice, cover_warning }
+import ../words { cover_warning }
+import ./advice { Advice }
 
 pub view BlanksStep(document: Document, on.change: Change) {
   live all = leaves(document)
@@ -47,16 +48,16 @@ view SlotButton(slot: Slot, document: Document, helpful: [Offer], on.change: Cha
     :page(page) => {
       more = Change.set_blanks_before(page.number, min(page.blanks_before + 1, max_blanks))
       is_offered = helpful.any(offer => offer.change == more and not offer.joins.is_empty())
-      must_warn = is_offered and blanks_cover(document, more)
+      warning = if is_offered { cover_warning(document, more) } else { none }
       <button
         class.primary={is_offered}
         aria-label="Add a blank before page {page.number}"
-        aria-description={if must_warn { cover_warning } else { none }}
+        aria-description={warning}
         disabled={page.blanks_before == max_blanks}
         on.click={on.change(more)}
       >
         <Icon name={icons.plus}/>"Blank"
-        if must_warn { " "<small>{cover_warning}</small> }
+        if warning is some(words) { " "<small>{words}</small> }
       </button>
     }
     :blank(before) => {

@@ -4,6 +4,7 @@ import ../paper/face { PageFace }
 import ../rules/document { Change, Document }
 import ../rules/pages { Page }
 import ../rules/pictures { splits }
+import ../words { picture_name }
 
 pub view FacingStep(document: Document, on.change: Change) {
   live all = document.pages.all
@@ -33,7 +34,7 @@ pub view FacingStep(document: Document, on.change: Change) {
               aria-label="Link pages {page.number} and {second.number}"
               on.click={on.change(:pair(page.number))}
             >
-              <Icon name={icons.link}/>"{page.number}–{second.number}"
+              <Icon name={icons.link}/>{picture_name(page.number)}
             </button>
           }
         </div>

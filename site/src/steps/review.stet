@@ -1,5 +1,5 @@
 // The last step, which reads one copy from cover to cover.
-import icons { Icon }
+import ../notice { Warning }
 import ../paper/book { Book }
 import ../rules/document { Document }
 import ../rules/leaves { in_view, leaves }
@@ -32,11 +32,7 @@ pub view ReviewStep(document: Document, on.mend) {
         </button>
       }
       <div role="status">
-        for split in @split_here {
-          <div class="notice bad">
-            <Icon name={icons.triangle_alert}/><p>{explain_split(split)}</p>
-          </div>
-        }
+        for split in @split_here { <Warning text={explain_split(split)}/> }
       </div>
     </aside>
   </div>
