@@ -2,15 +2,15 @@
 import icons { Icon }
 import widgets/dialog
 import widgets/toasts
+import ./book/face { Face }
 import ./editor
-import ./machine_notes { MachineNotes }
 import ./order
-import ./paper/face { Face }
 import ./printing/controls { SaveButton }
 import ./receipt { Receipt }
 import ./rules/document { Document, max_copies }
 import ./rules/layout { lay_out }
 import ./rules/price { bill }
+import ./slip { Slip }
 import ./stepper { Stepper }
 import ./words { format_of, yen }
 
@@ -66,7 +66,7 @@ view DocumentCard(document: Document) {
       <strong class="cost">{yen(bill(document).yen)}</strong>
       <small>{document.copies.with_noun("copy", "copies")}</small>
     </p>
-    <div class="details"><MachineNotes document={document}/><SaveButton document={document}/></div>
+    <div class="details"><Slip document={document}/><SaveButton document={document}/></div>
     <div class="actions">
       <Stepper
         label="Copies of {@title}"

@@ -9,11 +9,11 @@ import ./rules/pictures { splits }
 import ./rules/price { bill }
 import ./steps/blanks { BlanksStep }
 import ./steps/color { ColorStep }
-import ./steps/facing { FacingStep }
-import ./steps/format { FormatStep }
+import ./steps/pages { PagesStep }
+import ./steps/paper as paper_step { PaperStep }
+import ./steps/pictures as pictures_step { PicturesStep }
 import ./steps/review { ReviewStep }
-import ./steps/selection { PagesStep }
-import ./steps/tray { TrayStep }
+import ./steps/sheets { SheetsStep }
 import ./words { yen }
 
 pub table Step | label: Str | heading: Str {
@@ -72,7 +72,7 @@ pub view Editor(id: Int, step: Step) {
 
 view StepBody(step: Step, document: Document, on.change: Change) {
   match step {
-    :paper => <FormatStep document={document} on.change={on.change(value)}/>
+    :paper => <PaperStep document={document} on.change={on.change(value)}/>
     :pages => <PagesStep document={document} on.change={on.change(value)}/>
     _ if document.pages.selected().is_empty() => {
       <div class="empty">
@@ -81,9 +81,9 @@ view StepBody(step: Step, document: Document, on.change: Change) {
       </div>
     }
     :color => <ColorStep document={document} on.change={on.change(value)}/>
-    :pictures => <FacingStep document={document} on.change={on.change(value)}/>
+    :pictures => <PicturesStep document={document} on.change={on.change(value)}/>
     :blanks => <BlanksStep document={document} on.change={on.change(value)}/>
-    :sheets => <TrayStep document={document} on.change={on.change(value)}/>
+    :sheets => <SheetsStep document={document} on.change={on.change(value)}/>
     :review => <ReviewStep document={document} on.mend={open(document.identity(), :blanks)}/>
   }
 }

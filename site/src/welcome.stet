@@ -1,7 +1,7 @@
 // The first screen, for as long as the order is empty.
 import icons { Icon }
+import ./book/book { Book }
 import ./editor
-import ./paper/book { Book }
 import ./rules/document { Document, Identity }
 import ./rules/sample { sample_setup }
 

@@ -1,6 +1,6 @@
 // The step that shows the book lying open at every page, and places its blanks.
 import icons { Icon }
-import ../paper/face { Face }
+import ../book/face { Face }
 import ../rules/document { Change, Document }
 import ../rules/layout { Slot, lay_out }
 import ../rules/leaves { in_view, leaves }

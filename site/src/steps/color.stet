@@ -1,5 +1,5 @@
 // The step that says which pages are in color.
-import ../paper/face { PageFace }
+import ../book/face { PageFace }
 import ../rules/document { Change, Document }
 import ../rules/price { bill, free_to_color }
 import ../words { yen }

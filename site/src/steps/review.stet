@@ -1,6 +1,6 @@
 // The last step, which reads one copy from cover to cover.
+import ../book/book { Book }
 import ../notice { Warning }
-import ../paper/book { Book }
 import ../rules/document { Document }
 import ../rules/leaves { in_view, leaves }
 import ../rules/pictures { splits }

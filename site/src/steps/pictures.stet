@@ -1,12 +1,12 @@
 // The step that says which pairs of pages are one picture.
 import icons { Icon }
-import ../paper/face { PageFace }
+import ../book/face { PageFace }
 import ../rules/document { Change, Document }
 import ../rules/pages { Page }
 import ../rules/pictures { splits }
 import ../words { picture_name }
 
-pub view FacingStep(document: Document, on.change: Change) {
+pub view PicturesStep(document: Document, on.change: Change) {
   live all = document.pages.all
   live split_firsts = splits(document).map(split => split.first)
 

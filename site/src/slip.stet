@@ -1,4 +1,4 @@
-// What to set at the machine, and anything that's still wrong with a document.
+// A document's part of the slip: what to set at the machine, and anything that's still wrong.
 import ./editor
 import ./notice { Warning }
 import ./rules/document { Document }
@@ -7,7 +7,7 @@ import ./rules/pictures { splits }
 import ./rules/price { own_file_extra }
 import ./words { explain_split, machine_settings, yen }
 
-pub view MachineNotes(document: Document) {
+pub view Slip(document: Document) {
   live extra = own_file_extra(document)
   live found = splits(document)
 

@@ -1,5 +1,5 @@
 // The step that shows the sheets as they come out of the machine.
-import ../paper/face { Face }
+import ../book/face { Face }
 import ../rules/document { Change, Document }
 import ../rules/paper { Folding }
 import ../rules/price { is_color, side_yen }
@@ -7,7 +7,7 @@ import ../rules/sheets { Side }
 import ../rules/skipping { printed_sheets }
 import ../words { assembly, yen }
 
-pub view TrayStep(document: Document, on.change: Change) {
+pub view SheetsStep(document: Document, on.change: Change) {
   live sheets = printed_sheets(document)
   live has_printed_blank = @sheets.any(sheet => sheet.printed.any(side => side.is_blank()))
 

@@ -1,7 +1,7 @@
 // The step that says how long the file is, and which of its pages to print.
 import icons { Icon }
+import ../book/face { PageFace }
 import ../images/my_images
-import ../paper/face { PageFace }
 import ../rules/document { Change, Document }
 import ../rules/listing
 import ../rules/pages { max_pages }

@@ -3,7 +3,7 @@ import ../rules/document { Change, Document }
 import ../rules/paper { Folding, Paper, Spine }
 import ./choice { Choice, Choices }
 
-pub view FormatStep(document: Document, on.change: Change) {
+pub view PaperStep(document: Document, on.change: Change) {
   <Choices label="Folding">
     for folding in Folding.all {
       <Choice

@@ -3,7 +3,7 @@ import ../images/my_images
 import ../rules/document { Document }
 import ../rules/layout { Slot }
 import ../rules/pages { Page }
-import ./drawings { ComicPage, Cover, Panorama }
+import ./artwork { ComicPage, Cover, Panorama }
 
 pub fn slot_name(slot: Slot) -> Text {
   if slot.number() is some(number) { "page {number}" } else { "blank" }
