@@ -1,7 +1,8 @@
-// No claim reaches what a view draws, so these read whole books back from the screen.
+// Tests of what the steps share. No claim reaches what a view draws, so the first of them reads
+// whole books back from the screen.
 import test_tabs { BrowserTab, css, open_tab }
 import ./helpers/examples { FileMarks, Marks, marked_booklet }
-import ./helpers/visits { choose, go_to, meter, open_new, open_stored }
+import ./helpers/visits { choose, go_to, meter, open_new, open_sample, open_stored }
 import ./rules/paper { Folding, Paper, Spine }
 
 with test_tabs
@@ -143,4 +144,21 @@ test "words that are typed in any step are kept, however the customer leaves" {
   }
 
   expect fields_tried > 0
+}
+
+test "the arrow keys move along the steps, and Back returns to the last one" {
+  tab = open_sample()
+  go_to(tab, "Blanks")
+  tab.press("right")
+  tab.press("right")
+  expect tab.texts(css("h1")) == ["Read it through before you pay."]
+  tab.back()
+  expect tab.texts(css("h1")) == ["This is what comes out of the machine."]
+}
+
+test "an address of a document that has gone leads back to the order" {
+  tab = open_tab("/?document=7")
+  expect tab.is_visible("This document isn't in your order.")
+  tab.click("Go to your order")
+  expect tab.is_visible("Start a document")
 }

@@ -34,17 +34,6 @@ test "the order is priced by its copies, and outlasts a reload" {
   expect tab.texts(css(".cost")) == ["¥1,040"]
 }
 
-test "a number of copies that's out of range is refused" {
-  tab = order_sample()
-  for typed in ["0", "100"] {
-    tab.type(sample_copies, typed)
-    tab.press("enter")
-    expect tab.value(sample_copies) == "5"
-  }
-
-  expect tab.screen().contains("{sample_copies} must be from 1 to 99.")
-}
-
 test "Undo brings back a document that was removed, and Redo removes it again" {
   tab = order_sample()
   tab.click("{sample_copies}: more")

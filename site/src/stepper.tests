@@ -3,6 +3,17 @@ import ./helpers/visits { enter, go_to, open_sample, order_sample, sample_copies
 
 with test_tabs
 
+test "a number of copies that's out of range is refused" {
+  tab = order_sample()
+  for typed in ["0", "100"] {
+    tab.type(sample_copies, typed)
+    tab.press("enter")
+    expect tab.value(sample_copies) == "5"
+  }
+
+  expect tab.screen().contains("{sample_copies} must be from 1 to 99.")
+}
+
 test "a mistyped number of copies is answered with the range, and put back" {
   tab = order_sample()
   enter(tab, sample_copies, each("1.5", "abc", ""))

@@ -1,4 +1,4 @@
-import test_tabs { css, open_tab }
+import test_tabs { css }
 import ../helpers/visits { enter, meter, open_new }
 
 with test_tabs
@@ -48,11 +48,4 @@ test "Undo brings back the marks on pages that a shorter file had dropped" {
   enter(tab, "Pages in the file", "2")
   tab.click("Undo")
   expect tab.has_text(css(".lead"), "Printing 7 of 8: 1-6, 8.")
-}
-
-test "an address of a document that has gone leads back to the order" {
-  tab = open_tab("/?document=7")
-  expect tab.is_visible("This document isn't in your order.")
-  tab.click("Go to your order")
-  expect tab.is_visible("Start a document")
 }

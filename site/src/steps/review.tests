@@ -46,16 +46,6 @@ test "a book that gets shorter while it's open closes at its back cover" {
   expect tab.texts(css(".caption")) == ["Back cover: page 4"]
 }
 
-test "the arrow keys move along the steps, and Back returns to the last one" {
-  tab = open_sample()
-  go_to(tab, "Blanks")
-  tab.press("right")
-  tab.press("right")
-  expect tab.texts(css("h1")) == ["Read it through before you pay."]
-  tab.back()
-  expect tab.texts(css("h1")) == ["This is what comes out of the machine."]
-}
-
 test "a swipe to the left goes forward in a book with its spine on the left" {
   tab = open_new(4)
   go_to(tab, "Paper")
