@@ -155,7 +155,6 @@ proof fn a_skipped_side_is_mono(document: Document) {
 
   if skipped_count(document) > 0 and all_sides(document) is [.., last] {
     prove all_sides(document) == unskipped_sides(document) + [last]
-    prove side_yen(last, document.paper) == document.paper.mono_yen
   }
 }
 

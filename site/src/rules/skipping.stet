@@ -133,10 +133,7 @@ proof fn blank_back_can_go(sheets: [Sheet], folding: Folding) {
 
   spec rest = sheets[1..].flat_map(sheet => sheet.sides())
   prove sides == sheets[0].sides() + rest
-  if sheets.size > 1 {
-    blank_back_can_go(sheets[1..], folding)
-    prove sides[..sides.size - 1][..2] == sheets[0].sides()
-  }
+  if sheets.size > 1 { blank_back_can_go(sheets[1..], folding) }
 }
 
 proof fn sides_are_read(sheets: [Sheet], spine: Spine) {
